@@ -1,0 +1,34 @@
+// What happens in a trial. A trial's record is a list of these events, in the order that the rig
+// saw or caused them.
+
+pub type Side = client | server
+
+pub fn Side.peer(self) -> Side { if self is :client { :server } else { :client } }
+
+// What the client tells the customer about the payment.
+pub type Outcome = paid | failed | unknown
+
+// Each side's messages are numbered from 1. A message is known by its number and not by its text,
+// since ids and times in the text differ from one trial to the next.
+pub data Message { from: Side, number: Int, text: List<u8> }
+
+// What became of a message, and how many copies of it the other side is given at that point.
+pub table Fate | copies: Int {
+  delivered    | 1
+  unheard      | 0  // The other side had already gone.
+}
+
+pub type Exit = code(Int) | signal(Int)
+
+// Why the rig gave up waiting for a program.
+pub type StopReason = silent | out_of_time
+
+pub type Event =
+  | message(Message, Fate)
+  | screen(Outcome, words: List<u8>)
+  | charge(words: List<u8>)
+  | unreadable(Side, line: List<u8>)
+  | log(Side, line: List<u8>)
+  | server_input_closed
+  | stopped(Side, StopReason)
+  | exited(Side, Exit)
