@@ -1,0 +1,38 @@
+// The lines that the client and the server print. One that begins with @ is for the rig, and any
+// other is a message for the other side.
+import ./record { Outcome, Side }
+
+pub type Line =
+  | message(List<u8>)
+  | screen(Outcome, words: List<u8>)
+  | charge(words: List<u8>)
+  | unreadable
+
+// A misspelled report is unreadable. If it were relayed instead, a charge could go uncounted.
+pub fn parse_line(from: Side, line: [u8]) -> Line {
+  // An ordinary message is passed on byte for byte.
+  claim if line.is_empty() or line[0] != '@' { result is :message(text) and text == line }
+
+  // The client can't report a charge, and the server can't speak for the screen.
+  claim if result is :charge(_) { from is :server }
+  claim if result is :screen(_, _) { from is :client }
+
+  report = line.strip_prefix("@") else return :message(copy line)
+  if report.starts_with("@") { return :message(copy report) }
+  (keyword, rest) = first_word(report)
+  match from {
+    :server if keyword == "charge".bytes => :charge(copy rest)
+    :client if keyword == "screen".bytes => parse_screen(rest) else :unreadable
+    else => :unreadable
+  }
+}
+
+fn parse_screen(text: [u8]) -> Line? {
+  (name, words) = first_word(text)
+  :screen(try Outcome.from_name(try name.utf8()), copy words)
+}
+
+fn first_word(text: [u8]) -> ([u8], [u8]) {
+  (word, rest) = text.trim_end().cut(' ')
+  (word, (rest else []).trim_start())
+}
