@@ -1,7 +1,10 @@
 // What happens in a trial. A trial's record is a list of these events, in the order that the rig
 // saw or caused them.
 
-pub type Side = client | server
+pub table Side | letter: Str {
+  client | "c"
+  server | "s"
+}
 
 pub fn Side.peer(self) -> Side { if self is :client { :server } else { :client } }
 
