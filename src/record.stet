@@ -2,11 +2,13 @@
 // saw or caused them.
 
 pub table Side | letter: Str {
-  client | "c"
-  server | "s"
+  client       | "c"
+  server       | "s"
 }
 
-pub fn Side.peer(self) -> Side { if self is :client { :server } else { :client } }
+pub fn Side.peer(self) -> Side {
+  if self is :client { :server } else { :client }
+}
 
 // What the client tells the customer about the payment.
 pub type Outcome = paid | failed | unknown

@@ -48,7 +48,9 @@ fn describe_exit(exit: Exit) -> Text {
   }
 }
 
-fn detail(words: [u8]) -> Text { if words.is_empty() { "" } else { ": {printable(words)}" } }
+fn detail(words: [u8]) -> Text {
+  if words.is_empty() { "" } else { ": {printable(words)}" }
+}
 
 // A program's output mustn't be able to steer the terminal.
 fn printable(bytes: [u8]) -> Text { printf.replace_control_chars(bytes.utf8_lossy()) }

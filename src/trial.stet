@@ -1,0 +1,149 @@
+// Runs one trial with real processes. The relay makes the decisions, and this module carries them
+// out.
+import children { Children }
+import error
+import exec
+import io
+import system
+import tasks
+import ./record { Event, Exit, Side }
+import ./relay { Relay, Timing }
+
+// The two programs are lines for the shell.
+pub data Setup { client: Text, server: Text, timing: Timing }
+
+type Trial {
+  setup: read Setup,
+  folder: Path,
+  relay: Relay,
+  processes: Children<Side>,
+  started: MonotonicTime,
+  // The start of a line whose end hasn't come yet, for each stream of each program.
+  partial_lines: Map<(Side, children.Stream), List<u8>> = Map(),
+  // How many of the relay's events have been carried out.
+  done: Int = 0,
+}
+
+// Returns the trial's record. By then its processes and its files are gone.
+pub fn run(setup: Setup) -> List<Event> {
+  io.with_temp_folder(folder => {
+    var trial = Trial {
+      setup,
+      folder,
+      relay: Relay.new(setup.timing),
+      processes: Children<Side>.new(system.no_limit),
+      started: Clock.monotonic(),
+    }
+
+    // The processes have to be gone before their folder is removed, or they could refill it.
+    trial.play() catch e {
+      trial.processes.stop_all()
+      fail e
+    }
+
+    trial.relay.events
+  })
+}
+
+fn Trial.play(edit self) {
+  for side in Side.all { io.make_folders(@state_folder(side), durable: false) }
+  @start(:server)
+  @start(:client)
+  while not @relay.is_over() {
+    time_left = if @relay.deadline() is some(deadline) { deadline - @elapsed() } else { forever }
+    tasks.limit_waits(max(time_left, 0s), () => @processes.wait())
+    if tasks.is_canceled() { fail error.other("interrupted") }
+    while @processes.next() is some(news) { @handle(news) }
+    @relay.tick(@elapsed())
+    @carry_out_events()
+  }
+}
+
+fn Trial.elapsed(self) -> Duration { Clock.monotonic() - @started }
+
+fn Trial.state_folder(self, side: Side) -> Path {
+  match side {
+    :client => "{@folder}/client"
+    :server => "{@folder}/server"
+  }
+}
+
+fn Trial.start(edit self, side: Side) {
+  state = exec.path_argument(@state_folder(side))
+  options = exec.Start {
+    input: :pipe,
+    output: :pipe,
+    error: :pipe,
+    // A tree takes all its descendants with it, even those that left its process group.
+    group: :tree(0s),
+    env: [
+      exec.Variable { name: "STATE_DIR", value: state },
+      exec.Variable { name: "TMPDIR", value: state },
+    ],
+  }
+
+  line = if side is :client { @setup.client } else { @setup.server }
+  started = exec.start(exec.any_program("/bin/sh", ["-c", line]), options)
+
+  // Like a phone, the rig gives a program no chance to clean up.
+  if not @processes.add(side, started, stop: exec.StopOptions { signal: :kill, grace: 0s }) {
+    panic("a program is only started when it isn't running")
+  }
+}
+
+fn Trial.handle(edit self, news: children.Event<Side>) {
+  match news {
+    :output(side, bytes) => @read_lines(side, :output, bytes)
+    :error(side, bytes) => @read_lines(side, :error, bytes)
+    :writable(_) => {}
+    :exited(side, result) => {
+      for stream in children.Stream.all {
+        if @partial_lines.swap_remove((side, stream)) is some(line) and not line.is_empty() {
+          @hear_line(side, stream, line)
+        }
+      }
+
+      @relay.hear(side, :exited(exit_of(side, result)), @elapsed())
+    }
+  }
+}
+
+fn Trial.read_lines(edit self, side: Side, stream: children.Stream, bytes: [u8]) {
+  var line = @partial_lines.swap_remove((side, stream)) else []
+  for byte in bytes {
+    if byte == '\n' { @hear_line(side, stream, replace(edit line, [])) } else { line.push(byte) }
+  }
+
+  @partial_lines[(side, stream)] = line
+}
+
+fn Trial.hear_line(edit self, side: Side, stream: children.Stream, take line: List<u8>) {
+  @relay.hear(side, if stream is :output { :line(line) } else { :log(line) }, @elapsed())
+}
+
+fn exit_of(side: Side, result: exec.RunResult) -> Exit {
+  match (result.status, result.stop_result) {
+    (:exited(code), _) | (:canceled, some(:exited(code))) => :code(code)
+    (:killed(signal), _) | (:canceled, some(:killed(signal))) => :signal(signal)
+    (:failed(cause), _) => fail error.other("can't run the {side.name}: {cause}")
+    (:needs_terminal, _) => fail error.other("the {side.name} tried to use the terminal")
+    (status, _) => fail error.other("lost track of the {side.name}: {status}")
+  }
+}
+
+fn Trial.carry_out_events(edit self) {
+  while @done < @relay.events.size {
+    event = @relay.events[@done]
+    @done += 1
+    match event {
+      :message(message, fate) => for _ in 0..fate.copies {
+        // A program may close its input or exit at any time, and then the line is just never read.
+        sent = @processes.send(message.from.peer(), concat([message.text, "\n"]))
+        if sent is :full { panic("the queue has no limit") }
+      }
+      :server_input_closed => @processes.close(:server)
+      :stopped(side, _) => @processes.stop(side)
+      :screen(_, _) | :charge(_) | :unreadable(_, _) | :log(_, _) | :exited(_, _) => {}
+    }
+  }
+}

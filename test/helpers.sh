@@ -1,0 +1,20 @@
+# Shared by the scripts in this folder, each of which starts in an empty folder of its own.
+ln -s "$(cd "$(dirname "$0")/../examples" && pwd)" examples
+examples=./examples
+
+fail() {
+  echo "$1"
+  cat out
+  exit 1
+}
+
+# Runs a command, saves all that it prints in the file `out`, and checks its exit code.
+expect_exit() {
+  expected_code=$1
+  shift
+  code=0
+  "$@" > out 2>&1 || code=$?
+  [ "$code" = "$expected_code" ] || fail "$*: expected exit code $expected_code, but got $code"
+}
+
+expect_text() { grep -qF -- "$1" out || fail "expected '$1' in:"; }
