@@ -29,7 +29,7 @@ type Time = Duration where it > 0s, "has to be more than 0s"
 
 fn rehearse(options: Options) -> u8 {
   timing = Timing { patience: options.patience, limit: options.limit }
-  events = trial.run(trial.Setup { client: options.client, server: options.server, timing })
+  events = trial.run(trial.Setup { client: options.client, server: options.server, timing }, none)
   io.write_stdout(report.transcript(events))
   if verdict.find_offenses(events).any() { 1 } else { 0 }
 }

@@ -20,6 +20,10 @@ pub data Message { from: Side, number: Int, text: List<u8> }
 // What became of a message, and how many copies of it the other side is given at that point.
 pub table Fate | copies: Int {
   delivered    | 1
+  lost         | 0
+  doubled      | 2
+  held         | 0  // A later event has the same message, as released or unheard.
+  released     | 1
   unheard      | 0  // The other side had already gone.
 }
 

@@ -14,7 +14,7 @@ fn Relay.story(self) -> Text {
 }
 
 test "a clean conversation is relayed, and ends when both sides have exited" {
-  var relay = Relay.new(timing)
+  var relay = Relay.new(timing, none)
   relay.say(:client, "pay")
   relay.say(:server, "@charge 500")
   relay.hear(:server, :log("\u{1b}[2Jbusy".bytes), 0s)
@@ -39,7 +39,7 @@ test "a clean conversation is relayed, and ends when both sides have exited" {
 }
 
 test "a silent client is stopped, and a log line doesn't count as talking" {
-  var relay = Relay.new(timing)
+  var relay = Relay.new(timing, none)
   relay.say(:client, "pay", 1s)
   relay.hear(:client, :log([]), 4s)
   relay.tick(5999ms)
@@ -49,7 +49,7 @@ test "a silent client is stopped, and a log line doesn't count as talking" {
 }
 
 test "a client that talks forever is stopped at the limit" {
-  var relay = Relay.new(timing)
+  var relay = Relay.new(timing, none)
   for second in 1..=60 {
     relay.say(:client, "status", 1s * second)
     relay.tick(1s * second)
@@ -59,7 +59,7 @@ test "a client that talks forever is stopped at the limit" {
 }
 
 test "a server that won't finish is stopped, and its last charge still counts" {
-  var relay = Relay.new(timing)
+  var relay = Relay.new(timing, none)
   relay.quit(:client, 1s)
   relay.tick(6s)
   relay.say(:server, "@charge", 6s)
@@ -74,7 +74,7 @@ test "a server that won't finish is stopped, and its last charge still counts" {
 }
 
 test "the client carries on if the server dies" {
-  var relay = Relay.new(timing)
+  var relay = Relay.new(timing, none)
   relay.hear(:server, :exited(:signal(11)), 0s)
   relay.say(:client, "pay")
   relay.say(:client, "@screen payed")
@@ -86,4 +86,67 @@ test "the client carries on if the server dies" {
     the client's report makes no sense: @screen payed
     the client exits with code 3
     """
+}
+
+fn relay_with(mishap: Mishap, from: Side, number: Int) -> Relay {
+  Relay.new(timing, :message(mishap, from, number))
+}
+
+test "only the chosen message is lost or doubled, and not its retry" {
+  (mishap, mark) = each((Mishap.lose, "[LOST]"), (Mishap.double, "[DOUBLED]"))
+  var relay = relay_with(mishap, :client, 1)
+  relay.say(:server, "hello")
+  relay.say(:client, "pay")
+  relay.say(:client, "pay")
+  expect relay.story() == """
+    s1 server -> client: hello
+    c1 client -> server: pay {mark}
+    c2 client -> server: pay
+    """
+}
+
+test "a delayed message arrives behind its sender's next one" {
+  var relay = relay_with(:delay, :client, 1)
+  relay.say(:client, "pay")
+  relay.say(:server, "hello")
+  relay.say(:client, "cancel")
+  relay.say(:client, "bye")
+  expect relay.story() == """
+    c1 client -> server: pay [HELD BACK]
+    s1 server -> client: hello
+    c2 client -> server: cancel
+    c1 client -> server: pay [ARRIVES LATE]
+    c3 client -> server: bye
+    """
+}
+
+test "a held request reaches the server after the client has gone" {
+  var relay = relay_with(:hold, :client, 1)
+  relay.say(:client, "pay")
+  relay.say(:client, "pay again")
+  relay.quit(:client)
+  expect relay.story() == """
+    c1 client -> server: pay [HELD BACK]
+    c2 client -> server: pay again
+    the client exits
+    c1 client -> server: pay [ARRIVES LATE]
+    the server's input is closed
+    """
+}
+
+test "a held reply can't reach a client that has gone" {
+  var relay = relay_with(each(Mishap.delay, Mishap.hold), :server, 1)
+  relay.say(:server, "ok")
+  relay.quit(:client)
+  expect relay.events[2] is :message(Message { from: :server, number: 1, .. }, :unheard)
+}
+
+test "a client that keeps waiting gets the held message, and time to act on it" {
+  var relay = relay_with(each(Mishap.delay, Mishap.hold), :server, 1)
+  relay.say(:server, "ok", 1s)
+  relay.say(:client, "@screen unknown", 3s)
+  expect relay.deadline() == 6s
+  relay.tick(6s)
+  expect relay.events.last() is some(:message(_, :released))
+  expect relay.deadline() == 11s
 }

@@ -32,6 +32,10 @@ fn describe_event(event: Event) -> Text {
 
 table fate_mark(fate: Fate) -> Str {
   :delivered => ""
+  :lost      => "  [LOST]"
+  :doubled   => "  [DOUBLED]"
+  :held      => "  [HELD BACK]"
+  :released  => "  [ARRIVES LATE]"
   :unheard   => "  [nobody is there to hear it]"
 }
 

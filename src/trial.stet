@@ -6,6 +6,7 @@ import exec
 import io
 import system
 import tasks
+import ./fault { Fault }
 import ./record { Event, Exit, Side }
 import ./relay { Relay, Timing }
 
@@ -25,12 +26,12 @@ type Trial {
 }
 
 // Returns the trial's record. By then its processes and its files are gone.
-pub fn run(setup: Setup) -> List<Event> {
+pub fn run(setup: Setup, fault: Fault?) -> List<Event> {
   io.with_temp_folder(folder => {
     var trial = Trial {
       setup,
       folder,
-      relay: Relay.new(setup.timing),
+      relay: Relay.new(setup.timing, fault),
       processes: Children<Side>.new(system.no_limit),
       started: Clock.monotonic(),
     }
