@@ -26,6 +26,11 @@ pub fn Fault.mishap_for(self, message: Message) -> Mishap? {
   }
 }
 
+// Whether the conversation got as far as the step that this fault is meant for.
+pub fn Fault.came_up(self, events: [Event]) -> Bool {
+  events.any(event => event is :message(message, _) and @mishap_for(message) is not none)
+}
+
 // Lists the faults to try, in the order of the clean conversation.
 pub fn plan(clean: [Event]) -> List<Fault> {
   var faults = List<Fault>()

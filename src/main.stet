@@ -5,10 +5,10 @@
 import cli
 import io
 import sockets
+import ./rehearsal
 import ./relay { Timing }
-import ./report
 import ./trial
-import ./verdict
+import ./verdict { Grade }
 
 // Rehearses a payment over a bad signal, to see whether the customer is told the truth.
 data Options {
@@ -16,6 +16,7 @@ data Options {
   server: Text,         // the pretend server, as a line for the shell
   patience: Time = 5s,  // the longest silence to wait through. Set it above the client's timeouts
   limit: Time = 1m,     // how long the client may go on in one trial
+  verbose: Bool,        // print the exchanges that pass, too
 }
 
 Options is cli.Cli {
@@ -23,15 +24,22 @@ Options is cli.Cli {
   server as "--server COMMAND"
   patience as "--patience DURATION"
   limit as "--limit DURATION"
+  verbose as "-v --verbose"
 }
 
 type Time = Duration where it > 0s, "has to be more than 0s"
 
 fn rehearse(options: Options) -> u8 {
   timing = Timing { patience: options.patience, limit: options.limit }
-  events = trial.run(trial.Setup { client: options.client, server: options.server, timing }, none)
-  io.write_stdout(report.transcript(events))
-  if verdict.find_offenses(events).any() { 1 } else { 0 }
+  setup = trial.Setup { client: options.client, server: options.server, timing }
+  exit_code_for(rehearsal.run(setup, options.verbose))
+}
+
+fn exit_code_for(grades: [Grade]) -> u8 {
+  claim (result == 0) == grades.all(grade => grade is :passed)
+  claim (result == 1) == grades.has(:failed)
+
+  if grades.has(:failed) { 1 } else if grades.has(:inconclusive) { 2 } else { 0 }
 }
 
 fn main() -> u8 {

@@ -30,17 +30,63 @@ test "lines may come in pieces, and the last needs no line break" {
     :stdout("@screen paid"),
   ]
   with_programs(client, plain_server, () => {
-    expect run_command(programs) == CommandResult {
-      stdout: """
-            c1   client -> server: pay
-                 CHARGE
-            s1   server -> client: ok
-                 SCREEN paid
-                 the client exits
-                 the server's input is closed
-                 the server exits
+    expect run_command("{programs} -v").stdout.starts_with("""
+      pass  clean              1 charge, shows paid
+          c1   client -> server: pay
+               CHARGE
+          s1   server -> client: ok
+               SCREEN paid
+               the client exits
+               the server's input is closed
+               the server exits
+      """)
+  })
+}
 
-        """,
+test "a client that hopes for the best fails when its request is lost" {
+  client: List<ScriptStep> = [:stdout("pay\n"), :sleep(1s), :stdout("@screen paid\n")]
+  with_programs(client, plain_server, () => {
+    ran = run_command(programs)
+    expect ran.exit_code == 1
+    expect ran.stdout.contains("""
+      FAIL  lose:c1            0 charges, shows paid; c1 lost
+          ! The customer was told that the payment went through, but wasn't charged.
+          c1   client -> server: pay  [LOST]
+               SCREEN paid
+               the client exits
+               the server's input is closed
+               the server exits
+
+      pass  double:c1          1 charge, shows paid; c1 doubled
+      pass  delay:c1           1 charge, shows paid; c1 held back; c1 arrives late; s1 unheard
+      """)
+    expect ran.stdout.ends_with("9 trials: 8 passed, 1 failed, 0 inconclusive\n")
+  })
+}
+
+test "a client that hangs is stopped, and passes only if it has shown something" {
+  client: List<ScriptStep> = [:stdout("pay\n"), :read_until("ok\n"), :stdout("@screen paid\n")]
+  shows_unknown = each(false, true)
+  first: List<ScriptStep> = if shows_unknown { [:stdout("@screen unknown\n")] } else { [] }
+  with_programs(first + client, plain_server, () => {
+    expect run_command(programs).exit_code == if shows_unknown { 0 } else { 2 }
+  })
+}
+
+test "nothing is disturbed if the clean conversation can't be judged" {
+  with_programs([:stdout("pay\n"), :read_to_end], plain_server, () => {
+    ran = run_command(programs)
+    expect ran.exit_code == 2 and ran.stdout.contains("no @screen line")
+    expect ran.stdout.ends_with("1 trial: 0 passed, 0 failed, 1 inconclusive\n")
+  })
+}
+
+test "a conversation with no messages isn't a rehearsal" {
+  with_programs([:stdout("@screen unknown\n")], plain_server, () => {
+    expect run_command(programs) == CommandResult {
+      exit_code: 2,
+      stdout: "pass  clean              0 charges, shows unknown\n",
+      stderr: "rehearse: the clean conversation has no messages to disturb\n",
     }
   })
 }

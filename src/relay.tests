@@ -33,7 +33,7 @@ test "a clean conversation is relayed, and ends when both sides have exited" {
     SCREEN paid: Thank you
     the client exits
     the server's input is closed
-    s2 server -> client: bye [nobody is there to hear it]
+    s2 server -> client: bye [UNHEARD]
     the server exits
     """
 }
@@ -82,7 +82,7 @@ test "the client carries on if the server dies" {
   expect relay.is_over()
   expect relay.story() == """
     the server dies of signal 11
-    c1 client -> server: pay [nobody is there to hear it]
+    c1 client -> server: pay [UNHEARD]
     the client's report makes no sense: @screen payed
     the client exits with code 3
     """

@@ -1,6 +1,63 @@
 // Words a trial's record for the person who reads it.
 import printf
 import ./record { Event, Exit, Fate, Message, Side, StopReason }
+import ./verdict { Doubt, Grade, Verdict }
+
+// Returns one line for the trial. If it didn't pass, the reasons and the exchange follow.
+pub fn describe_trial(name: Str, events: [Event], judged: Verdict, is_verbose: Bool) -> Text {
+  grade = judged.grade()
+  var text = "{grade_label(grade)}  {name.pad_end(18)} {summarize(events)}\n"
+  if grade is :passed and not is_verbose { return text }
+  for reason in list_reasons(judged) { text.add("    ! {reason}\n") }
+  "{text}{transcript(events)}\n"
+}
+
+pub fn describe_totals(grades: [Grade]) -> Text {
+  counts = Grade.all.map(grade => "{grades.count(given => given == grade)} {grade}")
+  "{grades.size.with_noun("trial", "trials")}: {counts.join(", ")}\n"
+}
+
+table grade_label(grade: Grade) -> Str {
+  :passed       => "pass"
+  :failed       => "FAIL"
+  :inconclusive => "????"
+}
+
+// Names the charges, the last screen and every message that wasn't simply delivered.
+fn summarize(events: [Event]) -> Text {
+  charges = verdict.count_charges(events).with_noun("charge", "charges")
+  shown = verdict.last_screen(events)?.name else "nothing"
+  var text = "{charges}, shows {shown}"
+  for event in events {
+    if event is :message(message, fate) and fate is not :delivered {
+      text.add("; {message_name(message)} {fate_words(fate)}")
+    }
+  }
+
+  text
+}
+
+fn list_reasons(judged: Verdict) -> List<Text> {
+  var reasons = List<Text>()
+  if judged.offenses.double_charge { reasons.push("The customer was charged more than once.") }
+  if judged.offenses.false_success {
+    reasons.push("The customer was told that the payment went through, but wasn't charged.")
+  }
+
+  if judged.offenses.false_failure {
+    reasons.push("The customer was told that the payment failed, but was charged.")
+  }
+
+  for doubt in judged.doubts { reasons.push(explain_doubt(doubt)) }
+  reasons
+}
+
+table explain_doubt(doubt: Doubt) -> Str {
+  :unreadable_report => "A line that begins with @ isn't the client's @screen or the server's @charge."
+  :server_broke      => "The server has to run until its input ends, and then exit with 0."
+  :nothing_shown     => "The client printed no @screen line. Do both programs flush each line?"
+  :fault_missed      => "The conversation never reached the step that this trial disturbs."
+}
 
 // Returns a line for each event, with the name of each message in the margin.
 pub fn transcript(events: [Event]) -> Text {
@@ -30,13 +87,17 @@ fn describe_event(event: Event) -> Text {
   }
 }
 
-table fate_mark(fate: Fate) -> Str {
-  :delivered => ""
-  :lost      => "  [LOST]"
-  :doubled   => "  [DOUBLED]"
-  :held      => "  [HELD BACK]"
-  :released  => "  [ARRIVES LATE]"
-  :unheard   => "  [nobody is there to hear it]"
+fn fate_mark(fate: Fate) -> Text {
+  if fate is :delivered { "" } else { "  [{fate_words(fate).upper_ascii()}]" }
+}
+
+table fate_words(fate: Fate) -> Str {
+  :delivered => "delivered"
+  :lost      => "lost"
+  :doubled   => "doubled"
+  :held      => "held back"
+  :released  => "arrives late"
+  :unheard   => "unheard"
 }
 
 table stop_reason(reason: StopReason) -> Str {

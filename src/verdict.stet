@@ -1,5 +1,33 @@
 // Judges a trial from its record, by comparing the server's charges with the client's screens.
+import ./fault { Fault }
 import ./record { Event, Outcome }
+
+pub type Grade = passed | failed | inconclusive
+
+// A reason why finding no offense would mean nothing.
+pub type Doubt = unreadable_report | server_broke | nothing_shown | fault_missed
+
+pub data Verdict { offenses: Offenses, doubts: List<Doubt> }
+
+pub fn Verdict.grade(self) -> Grade {
+  if @offenses.any() { :failed } else if @doubts.is_empty() { :passed } else { :inconclusive }
+}
+
+pub fn judge(events: [Event], fault: Fault?) -> Verdict {
+  var doubts = List<Doubt>()
+  if events.any(event => event is :unreadable(_, _)) { doubts.push(:unreadable_report) }
+  if not server_finished(events) { doubts.push(:server_broke) }
+  if last_screen(events) is none { doubts.push(:nothing_shown) }
+  if fault is some(planned) and not planned.came_up(events) { doubts.push(:fault_missed) }
+  Verdict { offenses: find_offenses(events), doubts }
+}
+
+// Otherwise the server may have missed a request, or left a charge unreported. Its input is only
+// closed if it's still running.
+fn server_finished(events: [Event]) -> Bool {
+  events.any(event => event is :server_input_closed)
+    and events.any(event => event is :exited(:server, :code(0)))
+}
 
 // A harm to the customer. The last two are lies.
 pub data Offenses { double_charge: Bool, false_success: Bool, false_failure: Bool }

@@ -33,3 +33,25 @@ test "not knowing is never a lie" {
   expect not find_offenses([unknown, charge]).any()
   expect not find_offenses([failed, unknown, charge]).any()
 }
+
+const ending: List<Event> = [:server_input_closed, :exited(:server, :code(0))]
+
+test "a trial passes only if it can be judged" {
+  expect judge([unknown] + ending, none).grade() == :passed
+  expect judge([charge] + ending, none).doubts == [:nothing_shown]
+  expect judge([unknown, :unreadable(:server, [])] + ending, none).doubts == [:unreadable_report]
+  expect judge([unknown] + ending, :message(:lose, :client, 1)).doubts == [:fault_missed]
+}
+
+test "a server has to run until its input ends, and then exit with 0" {
+  broken: List<Event> = each(
+    [:exited(:server, :code(0))],
+    [:server_input_closed, :exited(:server, :code(1))],
+    [:server_input_closed, :exited(:server, :signal(11))],
+    [:server_input_closed, :stopped(:server, :out_of_time)],
+  )
+  expect judge([unknown] + broken, none).doubts == [:server_broke]
+  expect judge([unknown] + broken, none).grade() == :inconclusive
+  expect judge([charge, charge] + broken, none).grade() == :failed
+  expect judge([paid] + broken, none).grade() == :failed
+}

@@ -1,6 +1,5 @@
 # Shared by the scripts in this folder, each of which starts in an empty folder of its own.
 ln -s "$(cd "$(dirname "$0")/../examples" && pwd)" examples
-examples=./examples
 
 fail() {
   echo "$1"
@@ -18,3 +17,9 @@ expect_exit() {
 }
 
 expect_text() { grep -qF -- "$1" out || fail "expected '$1' in:"; }
+
+# Checks the names of all the trials that failed.
+expect_failures() {
+  failures=$(awk '$1 == "FAIL" { printf "%s%s", gap, $2; gap = " " }' out)
+  [ "$failures" = "$1" ] || fail "expected '$1' to fail, but got '$failures':"
+}

@@ -3,7 +3,18 @@
 set -eu
 . "$(dirname "$0")/helpers.sh"
 
-expect_exit 0 "$PROGRAM" --client "$examples/careful-client.sh" --server "$examples/server.sh"
-expect_text 'SCREEN paid: Thank you'
+expect_exit 0 "$PROGRAM" --client examples/careful-client.sh --server examples/server.sh
+expect_text '9 trials: 9 passed'
 
-expect_exit 1 "$PROGRAM" --client 'echo @screen paid' --server "$examples/server.sh"
+expect_exit 1 "$PROGRAM" --client examples/hasty-client.sh --server examples/server.sh
+expect_failures 'delay:c1 hold:c1 lose:s1 delay:s1 hold:s1'
+expect_text 'told that the payment failed, but was charged'
+
+# A server that ignores the key charges for each copy and each retry.
+forgetful='while read -r _ key; do echo @charge; echo "ok $key"; done'
+expect_exit 1 "$PROGRAM" --client examples/careful-client.sh --server "$forgetful"
+expect_failures 'double:c1 delay:c1 hold:c1 lose:s1 delay:s1 hold:s1'
+expect_text 'charged more than once'
+
+expect_exit 2 "$PROGRAM" --client ./missing --server examples/server.sh
+expect_text 'the client exits with code 127'
