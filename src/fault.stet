@@ -1,20 +1,23 @@
-// The ways to disturb a conversation, and the plan that tries each of them on each message.
+// The ways to disturb a conversation, and the plan that tries each of them at each step.
 import ./record { Event, Message, Side }
 
-pub table Mishap | word: Str {
-  lose           | "lose"
-  double         | "double"
-  delay          | "delay"  // The sender's next message overtakes it.
-  hold           | "hold"   // It arrives once the client has finished.
+pub table Mishap | word: Str     | kills: Bool {
+  lose           | "lose"        | false
+  double         | "double"      | false
+  delay          | "delay"       | false  // The sender's next message overtakes it.
+  hold           | "hold"        | false  // It arrives once the client has finished.
+  kill_before    | "kill-before" | true   // The client dies, and the message with it.
+  kill_after     | "kill-after"  | true   // The message is delivered, and then the client dies.
 }
 
-// The one thing that goes wrong in a trial.
-pub type Fault = message(Mishap, from: Side, number: Int)
+// The one thing that goes wrong in a trial. Screens are numbered from 1, as messages are.
+pub type Fault = message(Mishap, from: Side, number: Int) | kill_after_screen(number: Int)
 
 // Returns the name of the trial that has this fault, such as "lose:c1".
 pub fn Fault.trial_name(self) -> Text {
   match self {
     :message(mishap, from, number) => "{mishap.word}:{from.letter}{number}"
+    :kill_after_screen(number) => "kill-after:screen{number}"
   }
 }
 
@@ -26,17 +29,26 @@ pub fn Fault.mishap_for(self, message: Message) -> Mishap? {
   }
 }
 
-// Whether the conversation got as far as the step that this fault is meant for.
+// Whether the trial put this fault to the test. A message that nobody is left to hear counts, since
+// there's then nothing to disturb.
 pub fn Fault.came_up(self, events: [Event]) -> Bool {
-  events.any(event => event is :message(message, _) and @mishap_for(message) is not none)
+  events.any(event => match event {
+    :message(message, fate) =>
+      @mishap_for(message) is some(mishap) and (fate is :unheard or not mishap.kills)
+    :client_restarted => true
+    else => false
+  })
 }
 
 // Lists the faults to try, in the order of the clean conversation.
 pub fn plan(clean: [Event]) -> List<Fault> {
-  var faults = List<Fault>()
+  var faults = List<Fault>(), screens = 0
   for event in clean {
     if event is :message(message, _) {
       for mishap in Mishap.all { faults.push(:message(mishap, message.from, message.number)) }
+    } else if event is :screen(_, _) {
+      screens += 1
+      faults.push(:kill_after_screen(screens))
     }
   }
 

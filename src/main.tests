@@ -60,7 +60,7 @@ test "a client that hopes for the best fails when its request is lost" {
       pass  double:c1          1 charge, shows paid; c1 doubled
       pass  delay:c1           1 charge, shows paid; c1 held back; c1 arrives late; s1 unheard
       """)
-    expect ran.stdout.ends_with("9 trials: 8 passed, 1 failed, 0 inconclusive\n")
+    expect ran.stdout.ends_with("14 trials: 13 passed, 1 failed, 0 inconclusive\n")
   })
 }
 

@@ -18,13 +18,14 @@ pub type Outcome = paid | failed | unknown
 pub data Message { from: Side, number: Int, text: List<u8> }
 
 // What became of a message, and how many copies of it the other side is given at that point.
-pub table Fate | copies: Int {
-  delivered    | 1
-  lost         | 0
-  doubled      | 2
-  held         | 0  // A later event has the same message, as released or unheard.
-  released     | 1
-  unheard      | 0  // The other side had already gone.
+pub table Fate     | copies: Int {
+  delivered        | 1
+  lost             | 0
+  doubled          | 2
+  held             | 0  // A later event has the same message, as released or unheard.
+  released         | 1
+  unheard          | 0  // The other side had already gone.
+  died_with_client | 0
 }
 
 pub type Exit = code(Int) | signal(Int)
@@ -38,6 +39,8 @@ pub type Event =
   | charge(words: List<u8>)
   | unreadable(Side, line: List<u8>)
   | log(Side, line: List<u8>)
+  | client_killed
+  | client_restarted
   | server_input_closed
   | stopped(Side, StopReason)
   | exited(Side, Exit)

@@ -12,12 +12,18 @@ pub data Timing {
   limit: Duration,
 }
 
+// How long a client may act on the server's messages before it's killed. Without this, it would
+// never have read them, and a kill after a reply would be the same as a kill before it.
+const reaction_time = 100ms
+
 // Something that a program did.
 pub type Input = line(List<u8>) | log(List<u8>) | exited(Exit)
 
 // All times are measured from the start of the trial.
 type Phase =
   | talking
+  | about_to_kill(at: Duration)
+  | killing  // The client is started again once it has gone.
   | stopping_client
   | finishing(until: Duration)  // The client has gone, and the server may still report charges.
   | stopping_server
@@ -31,9 +37,12 @@ pub type Relay {
   pub readonly events: List<Event> = [],
   phase: Phase = :talking,
   held: Held? = none,
+  // What the server did while the client was being killed.
+  postponed: List<Input> = [],
   last_activity: Duration = 0s,
   client_messages: Int = 0,
   server_messages: Int = 0,
+  screens: Int = 0,
   server_has_exited: Bool = false,
 }
 
@@ -43,19 +52,15 @@ pub fn Relay.new(timing: Timing, fault: Fault?) -> Relay { Relay { timing, fault
 pub fn Relay.is_over(self) -> Bool { @phase is :over }
 
 pub fn Relay.hear(edit self, from: Side, take input: Input, now: Duration) {
-  match take input {
-    :line(line) => @hear_line(from, line, now)
-    :log(line) => @events.push(:log(from, line))
-    :exited(exit) => if from is :client { @end_client(exit, now) } else { @end_server(exit) }
-  }
+  if from is :client { @hear_client(input, now) } else { @hear_server(input, now) }
 }
 
 // Returns when `tick` next has something to do, or none if only an exit is awaited.
 pub fn Relay.deadline(self) -> Duration? {
   match @phase {
     :talking => min(@held?.until else (@last_activity + @timing.patience), @timing.limit)
-    :finishing(until) => until
-    :stopping_client | :stopping_server | :over => none
+    :about_to_kill(time) | :finishing(time) => time
+    :killing | :stopping_client | :stopping_server | :over => none
   }
 }
 
@@ -66,8 +71,39 @@ pub fn Relay.tick(edit self, now: Duration) {
     :talking if now >= @timing.limit => @stop(:client, :out_of_time)
     :talking if @held is not none => @release(now)
     :talking => @stop(:client, :silent)
+    :about_to_kill(_) => @kill_client()
     :finishing(_) => @stop(:server, :out_of_time)
-    :stopping_client | :stopping_server | :over => {}
+    :killing | :stopping_client | :stopping_server | :over => {}
+  }
+}
+
+fn Relay.hear_client(edit self, take input: Input, now: Duration) {
+  match take input {
+    :line(line) => {
+      @hear_line(:client, line, now)
+
+      // It has acted on what it was given, so there's no need to wait any longer.
+      if @phase is :about_to_kill(_) { @kill_client() }
+    }
+    :log(line) => @events.push(:log(:client, line))
+    :exited(exit) => {
+      if @phase is not :killing | :stopping_client { @events.push(:exited(:client, exit)) }
+      if @is_client_dying() { @restart_client(now) } else { @finish(now) }
+    }
+  }
+}
+
+fn Relay.hear_server(edit self, take input: Input, now: Duration) {
+  // Otherwise, which of its messages are lost would depend on how long the kill takes.
+  if @is_client_dying() {
+    @postponed.push(input)
+    return
+  }
+
+  match take input {
+    :line(line) => @hear_line(:server, line, now)
+    :log(line) => @events.push(:log(:server, line))
+    :exited(exit) => @end_server(exit)
   }
 }
 
@@ -75,7 +111,11 @@ fn Relay.hear_line(edit self, from: Side, line: [u8], now: Duration) {
   @last_activity = now
   match protocol.parse_line(from, line) {
     :message(text) => @pass_on(from, text, now)
-    :screen(outcome, words) => @events.push(:screen(outcome, words))
+    :screen(outcome, words) => {
+      @events.push(:screen(outcome, words))
+      @screens += 1
+      if @fault == :kill_after_screen(@screens) and @phase is :talking { @kill_client() }
+    }
     :charge(words) => @events.push(:charge(words))
     :unreadable => @events.push(:unreadable(from, copy line))
   }
@@ -85,9 +125,17 @@ fn Relay.pass_on(edit self, from: Side, take text: List<u8>, now: Duration) {
   edit count = if from is :client { @client_messages } else { @server_messages }
   count += 1
   message = Message { from, number: count, text }
-  fate = fate_of(@fault?.mishap_for(message), @is_listening(from.peer()))
+  if @is_client_dying() {
+    @events.push(:message(message, :died_with_client))
+    return
+  }
+
+  mishap = @fault?.mishap_for(message)
+  fate = fate_of(mishap, @is_listening(from.peer()))
   @events.push(:message(message, fate))
-  if fate is :held {
+  if mishap?.kills == true and @phase is :talking {
+    if from is :client { @kill_client() } else { @phase = :about_to_kill(now + reaction_time) }
+  } else if fate is :held {
     @held = Held { message, until: now + @timing.patience }
   } else if @fault is some(:message(:delay, sender, _)) and sender == from {
     @release(now)
@@ -96,10 +144,11 @@ fn Relay.pass_on(edit self, from: Side, take text: List<u8>, now: Duration) {
 
 table fate_of(mishap: Mishap?, is_heard: Bool) -> Fate {
   _                           | false => :unheard
-  none                        | true  => :delivered
+  none or some(:kill_after)   | true  => :delivered
   some(:lose)                 | true  => :lost
   some(:double)               | true  => :doubled
   some(:delay) or some(:hold) | true  => :held
+  some(:kill_before)          | true  => :died_with_client
 }
 
 // Lets go of the message that's being held back, if there is one.
@@ -122,8 +171,23 @@ fn Relay.stop(edit self, side: Side, reason: StopReason) {
   @phase = if side is :client { :stopping_client } else { :stopping_server }
 }
 
-fn Relay.end_client(edit self, exit: Exit, now: Duration) {
-  if @phase is not :stopping_client { @events.push(:exited(:client, exit)) }
+fn Relay.is_client_dying(self) -> Bool { @phase is :about_to_kill(_) | :killing }
+
+fn Relay.kill_client(edit self) {
+  @events.push(:client_killed)
+  @phase = :killing
+}
+
+fn Relay.restart_client(edit self, now: Duration) {
+  @events.push(:client_restarted)
+  @phase = :talking
+  @last_activity = now
+  for input in replace(edit @postponed, []) { @hear_server(input, now) }
+}
+
+// The client has gone for good, so the server gets any message that was held, and then its last
+// chance to report a charge.
+fn Relay.finish(edit self, now: Duration) {
   @phase = if @server_has_exited { :over } else { :finishing(now + @timing.patience) }
   @release(now)
   if not @server_has_exited { @events.push(:server_input_closed) }

@@ -150,3 +150,75 @@ test "a client that keeps waiting gets the held message, and time to act on it" 
   expect relay.events.last() is some(:message(_, :released))
   expect relay.deadline() == 11s
 }
+
+fn Relay.client_dies(edit self, now: Duration = 0s) { @hear(:client, :exited(:signal(9)), now) }
+
+test "a request may die with the client, but a screen that it showed while dying counts" {
+  var relay = relay_with(:kill_before, :client, 1)
+  relay.say(:client, "pay")
+  relay.say(:client, "bye")
+  relay.say(:client, "@screen paid")
+  relay.client_dies()
+  relay.say(:client, "pay")
+  expect relay.story() == """
+    c1 client -> server: pay [DIES WITH THE CLIENT]
+    the client is KILLED
+    c2 client -> server: bye [DIES WITH THE CLIENT]
+    SCREEN paid
+    the client is started again
+    c3 client -> server: pay
+    """
+}
+
+test "the reply to a killed client goes to the restarted one" {
+  var relay = relay_with(:kill_after, :client, 1)
+  relay.say(:client, "pay")
+  relay.say(:server, "@charge")
+  relay.say(:server, "ok")
+  relay.client_dies()
+  expect relay.story() == """
+    c1 client -> server: pay
+    the client is KILLED
+    the client is started again
+    CHARGE
+    s1 server -> client: ok
+    """
+}
+
+test "a client has a moment to act on a reply, which ends at its next line" {
+  var relay = relay_with(:kill_after, :server, 1)
+  relay.say(:server, "ok", 1s)
+  relay.tick(1099ms)
+  expect relay.events.size == 1
+  if each(true, false) { relay.tick(1100ms) } else { relay.say(:client, "thanks", 1099ms) }
+  expect relay.events.last() == :client_killed
+}
+
+test "a client that exits just before its kill is still started again" {
+  var relay = relay_with(:kill_before, :server, 1)
+  relay.say(:server, "ok")
+  relay.quit(:client)
+  expect relay.story() == """
+    s1 server -> client: ok [DIES WITH THE CLIENT]
+    the client exits
+    the client is started again
+    """
+}
+
+test "the client is killed once, after the chosen screen" {
+  var relay = Relay.new(timing, :kill_after_screen(2))
+  relay.say(:client, "@screen unknown")
+  relay.say(:client, "@screen paid")
+  relay.client_dies(4s)
+  expect relay.deadline() == 9s
+  relay.say(:client, "@screen unknown")
+  relay.say(:client, "@screen paid")
+  expect relay.story() == """
+    SCREEN unknown
+    SCREEN paid
+    the client is KILLED
+    the client is started again
+    SCREEN unknown
+    SCREEN paid
+    """
+}

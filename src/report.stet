@@ -23,7 +23,7 @@ table grade_label(grade: Grade) -> Str {
   :inconclusive => "????"
 }
 
-// Names the charges, the last screen and every message that wasn't simply delivered.
+// Names the charges, the last screen, a restart and every message that wasn't simply delivered.
 fn summarize(events: [Event]) -> Text {
   charges = verdict.count_charges(events).with_noun("charge", "charges")
   shown = verdict.last_screen(events)?.name else "nothing"
@@ -31,6 +31,8 @@ fn summarize(events: [Event]) -> Text {
   for event in events {
     if event is :message(message, fate) and fate is not :delivered {
       text.add("; {message_name(message)} {fate_words(fate)}")
+    } else if event is :client_restarted {
+      text.add("; client restarted")
     }
   }
 
@@ -81,6 +83,8 @@ fn describe_event(event: Event) -> Text {
     :charge(words) => "CHARGE{detail(words)}"
     :unreadable(side, line) => "the {side}'s report makes no sense: {printable(line)}"
     :log(side, line) => "({side} logs: {printable(line)})"
+    :client_killed => "the client is KILLED"
+    :client_restarted => "the client is started again"
     :server_input_closed => "the server's input is closed"
     :stopped(side, reason) => "the {side} is stopped, {stop_reason(reason)}"
     :exited(side, exit) => "the {side} {describe_exit(exit)}"
@@ -92,12 +96,13 @@ fn fate_mark(fate: Fate) -> Text {
 }
 
 table fate_words(fate: Fate) -> Str {
-  :delivered => "delivered"
-  :lost      => "lost"
-  :doubled   => "doubled"
-  :held      => "held back"
-  :released  => "arrives late"
-  :unheard   => "unheard"
+  :delivered        => "delivered"
+  :lost             => "lost"
+  :doubled          => "doubled"
+  :held             => "held back"
+  :released         => "arrives late"
+  :unheard          => "unheard"
+  :died_with_client => "dies with the client"
 }
 
 table stop_reason(reason: StopReason) -> Str {

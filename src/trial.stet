@@ -142,6 +142,8 @@ fn Trial.carry_out_events(edit self) {
         sent = @processes.send(message.from.peer(), concat([message.text, "\n"]))
         if sent is :full { panic("the queue has no limit") }
       }
+      :client_killed => @processes.stop(:client)
+      :client_restarted => @start(:client)
       :server_input_closed => @processes.close(:server)
       :stopped(side, _) => @processes.stop(side)
       :screen(_, _) | :charge(_) | :unreadable(_, _) | :log(_, _) | :exited(_, _) => {}

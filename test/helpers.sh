@@ -21,5 +21,5 @@ expect_text() { grep -qF -- "$1" out || fail "expected '$1' in:"; }
 # Checks the names of all the trials that failed.
 expect_failures() {
   failures=$(awk '$1 == "FAIL" { printf "%s%s", gap, $2; gap = " " }' out)
-  [ "$failures" = "$1" ] || fail "expected '$1' to fail, but got '$failures':"
+  [ "$failures" = "$*" ] || fail "expected '$*' to fail, but got '$failures':"
 }

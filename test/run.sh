@@ -4,16 +4,18 @@ set -eu
 . "$(dirname "$0")/helpers.sh"
 
 expect_exit 0 "$PROGRAM" --client examples/careful-client.sh --server examples/server.sh
-expect_text '9 trials: 9 passed'
+expect_text '14 trials: 14 passed'
 
 expect_exit 1 "$PROGRAM" --client examples/hasty-client.sh --server examples/server.sh
-expect_failures 'delay:c1 hold:c1 lose:s1 delay:s1 hold:s1'
+expect_failures delay:c1 hold:c1 kill-after:c1 lose:s1 delay:s1 hold:s1 kill-before:s1 \
+  kill-after:s1 kill-after:screen1
 expect_text 'told that the payment failed, but was charged'
 
 # A server that ignores the key charges for each copy and each retry.
 forgetful='while read -r _ key; do echo @charge; echo "ok $key"; done'
 expect_exit 1 "$PROGRAM" --client examples/careful-client.sh --server "$forgetful"
-expect_failures 'double:c1 delay:c1 hold:c1 lose:s1 delay:s1 hold:s1'
+expect_failures double:c1 delay:c1 hold:c1 kill-after:c1 lose:s1 delay:s1 hold:s1 kill-before:s1 \
+  kill-after:s1 kill-after:screen1
 expect_text 'charged more than once'
 
 expect_exit 2 "$PROGRAM" --client ./missing --server examples/server.sh
