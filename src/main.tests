@@ -1,7 +1,7 @@
 // These tests run the real main on a simulated machine, where each program plays a fixed script.
 // The scripts in test/ use real processes.
 import exec { Script, ScriptStep }
-import server/scenarios { CommandResult, run_command }
+import server/scenarios { run_command }
 
 with scenarios
 
@@ -60,7 +60,7 @@ test "a client that hopes for the best fails when its request is lost" {
       pass  double:c1          1 charge, shows paid; c1 doubled
       pass  delay:c1           1 charge, shows paid; c1 held back; c1 arrives late; s1 unheard
       """)
-    expect ran.stdout.ends_with("14 trials: 13 passed, 1 failed, 0 inconclusive\n")
+    expect ran.stdout.ends_with("15 trials: 14 passed, 1 failed, 0 inconclusive\n")
   })
 }
 
@@ -83,11 +83,9 @@ test "nothing is disturbed if the clean conversation can't be judged" {
 
 test "a conversation with no messages isn't a rehearsal" {
   with_programs([:stdout("@screen unknown\n")], plain_server, () => {
-    expect run_command(programs) == CommandResult {
-      exit_code: 2,
-      stdout: "pass  clean              0 charges, shows unknown\n",
-      stderr: "rehearse: the clean conversation has no messages to disturb\n",
-    }
+    ran = run_command(programs)
+    expect ran.exit_code == 2 and ran.stdout.contains("nothing to disturb")
+    expect ran.stdout.ends_with("1 trial: 0 passed, 0 failed, 1 inconclusive\n")
   })
 }
 

@@ -1,35 +1,42 @@
 // Learns the clean conversation, and then runs a trial for each way to disturb it.
-import error
 import io
-import ./fault { Fault }
+import ./fault
 import ./record { Event }
 import ./report
 import ./trial { Setup }
 import ./verdict { Grade, Verdict }
 
-data Finished { events: List<Event>, verdict: Verdict }
+type Rehearsal { setup: read Setup, is_verbose: Bool, grades: List<Grade> = [] }
 
 // Prints each trial as it ends, and returns all their grades.
 pub fn run(setup: Setup, is_verbose: Bool) -> List<Grade> {
-  clean = run_trial(setup, "clean", none, is_verbose)
-  var grades: List<Grade> = [clean.verdict.grade()]
-  if clean.verdict.doubts.is_empty() {
-    if grades == [:passed] and not clean.events.any(event => event is :message(_, _)) {
-      fail error.other("the clean conversation has no messages to disturb")
-    }
-
-    for planned in fault.plan(clean.events) {
-      grades.push(run_trial(setup, planned.trial_name(), planned, is_verbose).verdict.grade())
+  var rehearsal = Rehearsal { setup, is_verbose }
+  if rehearsal.learn() is some(clean) {
+    for planned in fault.plan(clean) {
+      events = trial.run(setup, planned)
+      rehearsal.announce(planned.trial_name(), events, verdict.judge(events, planned))
     }
   }
 
-  io.write_stdout(report.describe_totals(grades))
-  grades
+  io.write_stdout(report.describe_totals(rehearsal.grades))
+  rehearsal.grades
 }
 
-fn run_trial(setup: Setup, name: Str, planned: Fault?, is_verbose: Bool) -> Finished {
-  events = trial.run(setup, planned)
-  judged = verdict.judge(events, planned)
-  io.write_stdout(report.describe_trial(name, events, judged, is_verbose))
-  Finished { events, verdict: judged }
+// Returns the clean conversation, or none if it's no use as a model for the other trials. It's run
+// twice, which exposes most programs that keep their state where a trial can't clear it.
+fn Rehearsal.learn(edit self) -> List<Event>? {
+  first = trial.run(@setup, none)
+  first_verdict = verdict.judge_clean(first, none)
+  @announce("clean", first, first_verdict)
+  if not first_verdict.doubts.is_empty() { return none }
+
+  second = trial.run(@setup, none)
+  second_verdict = verdict.judge_clean(second, first)
+  @announce("clean-again", second, second_verdict)
+  if second_verdict.doubts.is_empty() { first } else { none }
+}
+
+fn Rehearsal.announce(edit self, name: Str, events: [Event], judged: Verdict) {
+  io.write_stdout(report.describe_trial(name, events, judged, @is_verbose))
+  @grades.push(judged.grade())
 }

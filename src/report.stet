@@ -59,6 +59,8 @@ table explain_doubt(doubt: Doubt) -> Str {
   :server_broke      => "The server has to run until its input ends, and then exit with 0."
   :nothing_shown     => "The client printed no @screen line. Do both programs flush each line?"
   :fault_missed      => "The conversation never reached the step that this trial disturbs."
+  :no_messages       => "The programs sent each other nothing, so there's nothing to disturb."
+  :not_repeatable    => "This differs from the first clean trial. Is state kept outside $STATE_DIR?"
 }
 
 // Returns a line for each event, with the name of each message in the margin.

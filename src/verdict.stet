@@ -5,7 +5,13 @@ import ./record { Event, Outcome }
 pub type Grade = passed | failed | inconclusive
 
 // A reason why finding no offense would mean nothing.
-pub type Doubt = unreadable_report | server_broke | nothing_shown | fault_missed
+pub type Doubt =
+  | unreadable_report
+  | server_broke
+  | nothing_shown
+  | fault_missed
+  | no_messages
+  | not_repeatable
 
 pub data Verdict { offenses: Offenses, doubts: List<Doubt> }
 
@@ -20,6 +26,19 @@ pub fn judge(events: [Event], fault: Fault?) -> Verdict {
   if last_screen(events) is none { doubts.push(:nothing_shown) }
   if fault is some(planned) and not planned.came_up(events) { doubts.push(:fault_missed) }
   Verdict { offenses: find_offenses(events), doubts }
+}
+
+// An undisturbed trial is the model for the others, so it also needs messages to disturb, and has
+// to end as an earlier undisturbed one did.
+pub fn judge_clean(events: [Event], earlier: [Event]?) -> Verdict {
+  var judged = judge(events, none)
+  if not events.any(event => event is :message(_, _)) { judged.doubts.push(:no_messages) }
+  if earlier is some(first) and not end_alike(first, events) { judged.doubts.push(:not_repeatable) }
+  judged
+}
+
+fn end_alike(first: [Event], second: [Event]) -> Bool {
+  count_charges(first) == count_charges(second) and last_screen(first) == last_screen(second)
 }
 
 // Otherwise the server may have missed a request, or left a charge unreported. Its input is only

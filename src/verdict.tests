@@ -55,3 +55,13 @@ test "a server has to run until its input ends, and then exit with 0" {
   expect judge([charge, charge] + broken, none).grade() == :failed
   expect judge([paid] + broken, none).grade() == :failed
 }
+
+test "a clean trial needs a message, and has to end as the first one did" {
+  request: Event = :message(record.Message { from: :client, number: 1, text: [] }, :delivered)
+  first = [request, charge, paid] + ending
+  expect judge_clean(first, none).grade() == :passed
+  expect judge_clean([unknown, request] + first, first).grade() == :passed
+  expect judge_clean([charge, paid] + ending, none).doubts == [:no_messages]
+  expect judge_clean([request, paid] + ending, first).doubts == [:not_repeatable]
+  expect judge_clean([request, charge, unknown] + ending, first).doubts == [:not_repeatable]
+}

@@ -4,7 +4,7 @@ set -eu
 . "$(dirname "$0")/helpers.sh"
 
 expect_exit 0 "$PROGRAM" --client examples/careful-client.sh --server examples/server.sh
-expect_text '14 trials: 14 passed'
+expect_text '15 trials: 15 passed'
 
 expect_exit 1 "$PROGRAM" --client examples/hasty-client.sh --server examples/server.sh
 expect_failures delay:c1 hold:c1 kill-after:c1 lose:s1 delay:s1 hold:s1 kill-before:s1 \

@@ -1,0 +1,52 @@
+#!/bin/sh
+# Checks that no file or process outlives its trial, even when the rig is interrupted.
+set -eu
+. "$(dirname "$0")/helpers.sh"
+mkdir scratch
+export TMPDIR="$PWD/scratch"
+
+# Each start leaves a file, and a daemon that holds a lock and has left its process group. A start
+# that gets the lock knows that the last daemon is dead.
+cat > messy.sh <<'END'
+flock -n "$1.lock" true || echo "a process of the $1 survived" >> problems
+setsid flock "$1.lock" sleep 60 > /dev/null 2>&1 < /dev/null &
+while flock -n "$1.lock" true; do sleep 0.01; done
+if [ -z "$(ls -A "$STATE_DIR")" ]; then echo fresh; else echo used; fi >> "$1.starts"
+touch "$STATE_DIR/litter"
+END
+client='sh messy.sh client; echo @screen unknown; echo pay 1; read -r _'
+server='sh messy.sh server; examples/server.sh'
+
+expect_clean() {
+  [ ! -e problems ] || fail "$(cat problems)"
+  [ -z "$(ls -A scratch)" ] || fail "files were left behind: $(ls -A scratch)"
+  flock -n client.lock true && flock -n server.lock true || fail 'a process was left behind'
+}
+
+expect_count() {
+  count=$(grep -c "$2" "$1" || true)
+  [ "$count" = "$3" ] || fail "expected '$2' $3 times in $1, but got $count"
+}
+
+# Only the five restarted clients find anything saved.
+expect_exit 0 "$PROGRAM" --client "$client" --server "$server" --patience 2s
+expect_text '15 trials: 15 passed'
+expect_count server.starts fresh 15
+expect_count client.starts fresh 15
+expect_count client.starts used 5
+expect_clean
+
+"$PROGRAM" --client 'sh messy.sh client; touch ready; sleep 60' --server "$server" > out 2>&1 &
+rig=$!
+for _ in $(seq 200); do [ -e ready ] || sleep 0.05; done
+kill -TERM $rig
+code=0
+wait $rig || code=$?
+[ $code = 143 ] || fail "expected the rig to end by SIGTERM, but got $code"
+expect_clean
+
+# A server that keeps its ledger in the working folder would spoil every later trial.
+leaky='while read -r _ key; do mkdir charged && echo @charge; echo "ok $key"; done'
+expect_exit 1 "$PROGRAM" --client examples/careful-client.sh --server "$leaky"
+expect_text 'Is state kept outside $STATE_DIR?'
+expect_text '2 trials'
