@@ -12,11 +12,12 @@ import ./verdict { Grade }
 
 // Rehearses a payment over a bad signal, to see whether the customer is told the truth.
 data Options {
-  client: Text,         // the payment client, as a line for the shell
-  server: Text,         // the pretend server, as a line for the shell
+  client: Text,  // the payment client, as a line for the shell
+  server: Text,  // the pretend server, as a line for the shell
   patience: Time = 5s,  // the longest silence to wait through. Set it above the client's timeouts
-  limit: Time = 1m,     // how long the client may go on in one trial
-  verbose: Bool,        // print the exchanges that pass, too
+  limit: Time = 1m,  // how long the client may go on in one trial
+  max_output: ByteCount = 1_000_000,  // how much the two programs may print in one trial
+  verbose: Bool,  // print the exchanges that pass, too
 }
 
 Options is cli.Cli {
@@ -24,14 +25,21 @@ Options is cli.Cli {
   server as "--server COMMAND"
   patience as "--patience DURATION"
   limit as "--limit DURATION"
+  max_output as "--max-output BYTES"
   verbose as "-v --verbose"
 }
 
 type Time = Duration where it > 0s, "has to be more than 0s"
+type ByteCount = Int where it > 0, "has to be more than 0"
 
 fn rehearse(options: Options) -> u8 {
-  timing = Timing { patience: options.patience, limit: options.limit }
-  setup = trial.Setup { client: options.client, server: options.server, timing }
+  setup = trial.Setup {
+    client: options.client,
+    server: options.server,
+    timing: Timing { patience: options.patience, limit: options.limit },
+    max_output_bytes: options.max_output,
+  }
+
   exit_code_for(rehearsal.run(setup, options.verbose))
 }
 

@@ -15,9 +15,12 @@ fn with_programs(client: [ScriptStep], server: [ScriptStep], scene: fn()) {
   })
 }
 
+// Charges for the first request, and answers one repeat of it.
 const plain_server: List<ScriptStep> = [
   :read_until("pay\n"),
   :stdout("@charge\nok\n"),
+  :read_until("pay\n"),
+  :stdout("ok\n"),
   :read_to_end,
 ]
 
@@ -69,7 +72,10 @@ test "a client that hangs is stopped, and passes only if it has shown something"
   shows_unknown = each(false, true)
   first: List<ScriptStep> = if shows_unknown { [:stdout("@screen unknown\n")] } else { [] }
   with_programs(first + client, plain_server, () => {
-    expect run_command(programs).exit_code == if shows_unknown { 0 } else { 2 }
+    ran = run_command(programs)
+    expect ran.exit_code == if shows_unknown { 0 } else { 2 }
+    expect ran.stdout.contains("; c1 lost; client cut off\n")
+    expect ran.stdout.contains("The client was cut off in 2 trials.")
   })
 }
 
@@ -86,6 +92,15 @@ test "a conversation with no messages isn't a rehearsal" {
     ran = run_command(programs)
     expect ran.exit_code == 2 and ran.stdout.contains("nothing to disturb")
     expect ran.stdout.ends_with("1 trial: 0 passed, 0 failed, 1 inconclusive\n")
+  })
+}
+
+test "a trial is abandoned once the programs have printed too much" {
+  client: List<ScriptStep> = [:stdout("@screen unknown\npay\n"), :read_until("ok\n")]
+  with_programs(client, plain_server, () => {
+    expect run_command("{programs} --max-output 31").stdout.starts_with("pass  clean")
+    ran = run_command("{programs} --max-output 30")
+    expect ran.exit_code == 2 and ran.stdout.contains("more than --max-output allows")
   })
 }
 

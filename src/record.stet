@@ -44,3 +44,4 @@ pub type Event =
   | server_input_closed
   | stopped(Side, StopReason)
   | exited(Side, Exit)
+  | abandoned  // The programs printed more than the rig may keep, so both are killed.

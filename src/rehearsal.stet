@@ -6,7 +6,7 @@ import ./report
 import ./trial { Setup }
 import ./verdict { Grade, Verdict }
 
-type Rehearsal { setup: read Setup, is_verbose: Bool, grades: List<Grade> = [] }
+type Rehearsal { setup: read Setup, is_verbose: Bool, grades: List<Grade> = [], cut_offs: Int = 0 }
 
 // Prints each trial as it ends, and returns all their grades.
 pub fn run(setup: Setup, is_verbose: Bool) -> List<Grade> {
@@ -16,6 +16,10 @@ pub fn run(setup: Setup, is_verbose: Bool) -> List<Grade> {
       events = trial.run(setup, planned)
       rehearsal.announce(planned.trial_name(), events, verdict.judge(events, planned))
     }
+  }
+
+  if rehearsal.cut_offs > 0 {
+    io.write_stdout(report.describe_cut_offs(rehearsal.cut_offs))
   }
 
   io.write_stdout(report.describe_totals(rehearsal.grades))
@@ -39,4 +43,5 @@ fn Rehearsal.learn(edit self) -> List<Event>? {
 fn Rehearsal.announce(edit self, name: Str, events: [Event], judged: Verdict) {
   io.write_stdout(report.describe_trial(name, events, judged, @is_verbose))
   @grades.push(judged.grade())
+  if events.any(event => event is :stopped(:client, _)) { @cut_offs += 1 }
 }

@@ -77,6 +77,11 @@ pub fn Relay.tick(edit self, now: Duration) {
   }
 }
 
+pub fn Relay.abandon(edit self) {
+  @events.push(:abandoned)
+  @phase = :over
+}
+
 fn Relay.hear_client(edit self, take input: Input, now: Duration) {
   match take input {
     :line(line) => {

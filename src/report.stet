@@ -17,13 +17,19 @@ pub fn describe_totals(grades: [Grade]) -> Text {
   "{grades.size.with_noun("trial", "trials")}: {counts.join(", ")}\n"
 }
 
+// A retry that comes later than the rig waits is never seen, and nor is a charge that it causes.
+pub fn describe_cut_offs(count: Int) -> Text {
+  "The client was cut off in {count.with_noun("trial", "trials")}. "
+    + "If it had more to do, raise --patience or --limit.\n"
+}
+
 table grade_label(grade: Grade) -> Str {
   :passed       => "pass"
   :failed       => "FAIL"
   :inconclusive => "????"
 }
 
-// Names the charges, the last screen, a restart and every message that wasn't simply delivered.
+// Names the charges, the last screen, and all that the rig did other than deliver a message.
 fn summarize(events: [Event]) -> Text {
   charges = verdict.count_charges(events).with_noun("charge", "charges")
   shown = verdict.last_screen(events)?.name else "nothing"
@@ -33,6 +39,8 @@ fn summarize(events: [Event]) -> Text {
       text.add("; {message_name(message)} {fate_words(fate)}")
     } else if event is :client_restarted {
       text.add("; client restarted")
+    } else if event is :stopped(:client, _) {
+      text.add("; client cut off")
     }
   }
 
@@ -56,6 +64,7 @@ fn list_reasons(judged: Verdict) -> List<Text> {
 
 table explain_doubt(doubt: Doubt) -> Str {
   :unreadable_report => "A line that begins with @ isn't the client's @screen or the server's @charge."
+  :too_much_output   => "The programs printed more than --max-output allows."
   :server_broke      => "The server has to run until its input ends, and then exit with 0."
   :nothing_shown     => "The client printed no @screen line. Do both programs flush each line?"
   :fault_missed      => "The conversation never reached the step that this trial disturbs."
@@ -87,6 +96,7 @@ fn describe_event(event: Event) -> Text {
     :log(side, line) => "({side} logs: {printable(line)})"
     :client_killed => "the client is KILLED"
     :client_restarted => "the client is started again"
+    :abandoned => "the trial is abandoned"
     :server_input_closed => "the server's input is closed"
     :stopped(side, reason) => "the {side} is stopped, {stop_reason(reason)}"
     :exited(side, exit) => "the {side} {describe_exit(exit)}"

@@ -11,7 +11,7 @@ import ./record { Event, Exit, Side }
 import ./relay { Relay, Timing }
 
 // The two programs are lines for the shell.
-pub data Setup { client: Text, server: Text, timing: Timing }
+pub data Setup { client: Text, server: Text, timing: Timing, max_output_bytes: Int }
 
 type Trial {
   setup: read Setup,
@@ -21,6 +21,7 @@ type Trial {
   started: MonotonicTime,
   // The start of a line whose end hasn't come yet, for each stream of each program.
   partial_lines: Map<(Side, children.Stream), List<u8>> = Map(),
+  output_bytes: Int = 0,
   // How many of the relay's events have been carried out.
   done: Int = 0,
 }
@@ -55,6 +56,7 @@ fn Trial.play(edit self) {
     tasks.limit_waits(max(time_left, 0s), () => @processes.wait())
     if tasks.is_canceled() { fail error.other("interrupted") }
     while @processes.next() is some(news) { @handle(news) }
+    if @output_bytes > @setup.max_output_bytes { @relay.abandon() }
     @relay.tick(@elapsed())
     @carry_out_events()
   }
@@ -110,6 +112,7 @@ fn Trial.handle(edit self, news: children.Event<Side>) {
 }
 
 fn Trial.read_lines(edit self, side: Side, stream: children.Stream, bytes: [u8]) {
+  @output_bytes += bytes.size
   var line = @partial_lines.swap_remove((side, stream)) else []
   for byte in bytes {
     if byte == '\n' { @hear_line(side, stream, replace(edit line, [])) } else { line.push(byte) }
@@ -145,6 +148,7 @@ fn Trial.carry_out_events(edit self) {
       :client_killed => @processes.stop(:client)
       :client_restarted => @start(:client)
       :server_input_closed => @processes.close(:server)
+      :abandoned => @processes.stop_all()
       :stopped(side, _) => @processes.stop(side)
       :screen(_, _) | :charge(_) | :unreadable(_, _) | :log(_, _) | :exited(_, _) => {}
     }

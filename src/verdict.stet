@@ -7,6 +7,7 @@ pub type Grade = passed | failed | inconclusive
 // A reason why finding no offense would mean nothing.
 pub type Doubt =
   | unreadable_report
+  | too_much_output
   | server_broke
   | nothing_shown
   | fault_missed
@@ -22,7 +23,12 @@ pub fn Verdict.grade(self) -> Grade {
 pub fn judge(events: [Event], fault: Fault?) -> Verdict {
   var doubts = List<Doubt>()
   if events.any(event => event is :unreadable(_, _)) { doubts.push(:unreadable_report) }
-  if not server_finished(events) { doubts.push(:server_broke) }
+  if events.any(event => event is :abandoned) {
+    doubts.push(:too_much_output)
+  } else if not server_finished(events) {
+    doubts.push(:server_broke)
+  }
+
   if last_screen(events) is none { doubts.push(:nothing_shown) }
   if fault is some(planned) and not planned.came_up(events) { doubts.push(:fault_missed) }
   Verdict { offenses: find_offenses(events), doubts }
