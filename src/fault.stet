@@ -42,10 +42,22 @@ pub fn Fault.came_up(self, events: [Event]) -> Bool {
 
 // Lists the faults to try, in the order of the clean conversation.
 pub fn plan(clean: [Event]) -> List<Fault> {
+  // Every message meets every mishap.
+  claim every event in clean { is_covered(event, result) }
+
+  // The client is killed after each of its screens.
+  claim every number in 1..=clean.count(event => event is :screen(_, _)) {
+    result.has(:kill_after_screen(number))
+  }
+
   var faults = List<Fault>(), screens = 0
-  for event in clean {
+  for at, event in clean {
+    invariant every done in clean[..at] { is_covered(done, faults) }
+    invariant screens == clean[..at].count(done => done is :screen(_, _))
+    invariant every number in 1..=screens { faults.has(:kill_after_screen(number)) }
+
     if event is :message(message, _) {
-      for mishap in Mishap.all { faults.push(:message(mishap, message.from, message.number)) }
+      faults.append(Mishap.all.map(mishap => Fault.message(mishap, message.from, message.number)))
     } else if event is :screen(_, _) {
       screens += 1
       faults.push(:kill_after_screen(screens))
@@ -53,4 +65,9 @@ pub fn plan(clean: [Event]) -> List<Fault> {
   }
 
   faults
+}
+
+spec fn is_covered(event: Event, faults: [Fault]) -> Bool {
+  :message(message, _) = event else return true
+  every mishap: Mishap { faults.has(:message(mishap, message.from, message.number)) }
 }

@@ -45,6 +45,29 @@ pub type Relay {
   screens: Int = 0,
   server_has_exited: Bool = false,
 }
+  // A trial disturbs nothing but what its fault names.
+  claim every event in @events { is_allowed(event, @fault) }
+  claim if @held is some(held) { is_allowed(:message(held.message, :held), @fault) }
+  claim if @phase is :about_to_kill(_) | :killing { is_kill(@fault) }
+
+spec fn is_allowed(event: Event, fault: Fault?) -> Bool {
+  match event {
+    :message(message, :lost) => names(fault, :lose, message)
+    :message(message, :doubled) => names(fault, :double, message)
+    :message(message, :held | :released) =>
+      names(fault, :delay, message) or names(fault, :hold, message)
+    :message(_, :died_with_client) | :client_killed | :client_restarted => is_kill(fault)
+    else => true
+  }
+}
+
+spec fn names(fault: Fault?, mishap: Mishap, message: Message) -> Bool {
+  fault == :message(mishap, message.from, message.number)
+}
+
+spec fn is_kill(fault: Fault?) -> Bool {
+  fault is some(:message(:kill_before | :kill_after, _, _) | :kill_after_screen(_))
+}
 
 // With no fault, the conversation is left alone.
 pub fn Relay.new(timing: Timing, fault: Fault?) -> Relay { Relay { timing, fault } }
@@ -179,11 +202,15 @@ fn Relay.stop(edit self, side: Side, reason: StopReason) {
 fn Relay.is_client_dying(self) -> Bool { @phase is :about_to_kill(_) | :killing }
 
 fn Relay.kill_client(edit self) {
+  proved require is_kill(@fault)
+
   @events.push(:client_killed)
   @phase = :killing
 }
 
 fn Relay.restart_client(edit self, now: Duration) {
+  proved require is_kill(@fault)
+
   @events.push(:client_restarted)
   @phase = :talking
   @last_activity = now

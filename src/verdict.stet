@@ -21,6 +21,27 @@ pub fn Verdict.grade(self) -> Grade {
 }
 
 pub fn judge(events: [Event], fault: Fault?) -> Verdict {
+  spec charges = events.count(event => event is :charge(_))
+
+  // Two charges, or a success message with no charge, always fail the trial.
+  claim if charges >= 2 { result.grade() is :failed }
+  claim if charges == 0 and events.any(event => event is :screen(:paid, _)) {
+    result.grade() is :failed
+  }
+
+  // An honest client is never blamed.
+  claim if charges <= 1 and events.all(event => is_truthful(event, charges)) {
+    result.grade() is not :failed
+  }
+
+  // A trial only passes if there's a screen to judge, and the server's reports are all in.
+  claim if result.grade() is :passed {
+    events.any(event => event is :screen(_, _))
+      and events.any(event => event is :server_input_closed)
+      and events.any(event => event is :exited(:server, :code(0)))
+      and events.all(event => event is not :unreadable(_, _) | :abandoned)
+  }
+
   var doubts = List<Doubt>()
   if events.any(event => event is :unreadable(_, _)) { doubts.push(:unreadable_report) }
   if events.any(event => event is :abandoned) {
@@ -34,9 +55,19 @@ pub fn judge(events: [Event], fault: Fault?) -> Verdict {
   Verdict { offenses: find_offenses(events), doubts }
 }
 
+spec fn is_truthful(event: Event, charges: Int) -> Bool {
+  match event {
+    :screen(:paid, _) => charges > 0
+    :screen(:failed, _) => charges == 0
+    else => true
+  }
+}
+
 // An undisturbed trial is the model for the others, so it also needs messages to disturb, and has
 // to end as an earlier undisturbed one did.
 pub fn judge_clean(events: [Event], earlier: [Event]?) -> Verdict {
+  claim result.offenses == find_offenses(events)
+
   var judged = judge(events, none)
   if not events.any(event => event is :message(_, _)) { judged.doubts.push(:no_messages) }
   if earlier is some(first) and not end_alike(first, events) { judged.doubts.push(:not_repeatable) }
