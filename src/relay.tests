@@ -222,3 +222,91 @@ test "the client is killed once, after the chosen screen" {
     SCREEN paid
     """
 }
+
+type Step = request | reply | screen | charge | client_exits | server_exits | short_wait | long_wait
+type Ordinal = Int where 1 <= it <= 3
+
+// Stands in for the two processes, and keeps its own account of what they printed.
+type World {
+  relay: Relay,
+  now: Duration = 0s,
+  server_is_running: Bool = true,
+  sent: List<(Side, Text)> = [],
+  screens: Int = 0,
+  charges: Int = 0,
+  client_exits: Int = 0,
+}
+
+fn World.count(self, event: Event) -> Int { @relay.events.count(recorded => recorded == event) }
+
+fn World.client_is_running(self) -> Bool { @client_exits <= @count(:client_restarted) }
+
+fn World.send(edit self, from: Side) {
+  text = "message {@sent.size}"
+  @sent.push((from, text))
+  @relay.say(from, text, @now)
+}
+
+fn World.step(edit self, step: Step) {
+  match step {
+    :request | :screen | :client_exits if not @client_is_running() => {}
+    :reply | :charge | :server_exits if not @server_is_running => {}
+    :request => @send(:client)
+    :reply => @send(:server)
+    :screen => {
+      @screens += 1
+      @relay.say(:client, "@screen paid", @now)
+    }
+    :charge => {
+      @charges += 1
+      @relay.say(:server, "@charge", @now)
+    }
+    :client_exits => {
+      @client_exits += 1
+      @relay.quit(:client, @now)
+    }
+    :server_exits => {
+      @server_is_running = false
+      @relay.quit(:server, @now)
+    }
+    :short_wait => @now += 100ms
+    :long_wait => @now += 5s
+  }
+
+  @relay.tick(@now)
+}
+
+test "whatever the two programs do, the record accounts for every line" (
+  steps: List<Step>,
+  mishap: Mishap?,
+  target_side: Side,
+  target: Ordinal,
+) {
+  planned: Fault = if mishap is some(kind) {
+    :message(kind, target_side, target)
+  } else {
+    :kill_after_screen(target)
+  }
+
+  var world = World { relay: Relay.new(timing, planned) }
+  for step in steps + [:client_exits, :client_exits, :server_exits] {
+    world.step(step)
+    expect world.relay.is_over() == not (world.client_is_running() or world.server_is_running)
+  }
+
+  expect world.relay.is_over() and world.count(:client_restarted) <= 1
+  expect world.count(:charge([])) == world.charges
+  expect world.count(:screen(:paid, [])) == world.screens
+  for side in Side.all {
+    for index, (_, text) in world.sent.filter(((from, _)) => from == side) {
+      message = Message { from: side, number: index + 1, text: copy text.bytes }
+      fates = Fate.all.flat_map(fate => List.filled(world.count(:message(message, fate)), fate))
+      expect fates is [_] | [:held, :released | :unheard] and fates != [:held]
+
+      // The chosen message doesn't slip through.
+      if side == target_side and message.number == target and mishap is some(kind) {
+        expect kind is :kill_after or not fates.has(:delivered)
+      }
+    }
+  }
+}
