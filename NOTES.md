@@ -23,3 +23,26 @@
 5. A trial disturbs only what it says it does, and its record shows what became of every message.
 6. Nothing from one trial, neither a saved file nor a process, reaches the next.
 7. A trial that couldn't be judged is never reported as passed.
+
+## Other rules
+- A trial that has an offense fails, even if it also has a reason why it couldn't be judged.
+- A trial is inconclusive if the client shows no screen, a line that begins with `@` is unreadable,
+  the server exits early, badly or not at all, the programs print too much, or the step to be
+  disturbed never comes.
+- Nothing is disturbed if a clean trial is inconclusive in one of those ways, has no messages, or
+  differs from the other in its number of charges or its last screen. An offense alone doesn't stop
+  the rehearsal.
+- A client that's silent for `--patience`, or reaches `--limit`, is cut off and judged on what it has
+  shown. The report counts those trials. The client's exit code is never judged.
+- A message for a program that has gone is recorded as unheard. If it's the one that the trial
+  disturbs, there's nothing left to disturb or kill, and the trial is judged as it went.
+- "Delivered" means queued for the other side's input. The rig can't tell whether it was read.
+- A kill at a client's message or screen is sent as soon as the rig reads that line, so the client
+  may get a little further. Its later messages die with it, and its later screens count.
+- A kill at a server's message comes after 100 ms, or at the client's next line if that's sooner.
+- What the server sends during a kill goes to the restarted client.
+- A kill takes all of the client's descendants. When either program exits, so do those it left behind.
+- Each program's `$TMPDIR` is its `$STATE_DIR`.
+- Messages are relayed byte for byte, and a last line with no line break is given one. In the report,
+  control characters and invalid UTF-8 are shown as U+FFFD.
+- SIGINT, SIGTERM and SIGHUP remove the running trial's processes and files. SIGKILL leaves its folder.
