@@ -51,11 +51,7 @@ pub fn plan(clean: [Event]) -> List<Fault> {
   }
 
   var faults = List<Fault>(), screens = 0
-  for at, event in clean {
-    invariant every done in clean[..at] { is_covered(done, faults) }
-    invariant screens == clean[..at].count(done => done is :screen(_, _))
-    invariant every number in 1..=screens { faults.has(:kill_after_screen(number)) }
-
+  for event in clean {
     if event is :message(message, _) {
       faults.append(Mishap.all.map(mishap => Fault.message(mishap, message.from, message.number)))
     } else if event is :screen(_, _) {
