@@ -67,6 +67,8 @@ spec fn is_truthful(event: Event, charges: Int) -> Bool {
 // to end as an earlier undisturbed one did.
 pub fn judge_clean(events: [Event], earlier: [Event]?) -> Verdict {
   claim result.offenses == find_offenses(events)
+  claim (result.grade() is :failed) == (judge(events, none).grade() is :failed)
+  claim if result.grade() is :passed { judge(events, none).grade() is :passed }
 
   var judged = judge(events, none)
   if not events.any(event => event is :message(_, _)) { judged.doubts.push(:no_messages) }
