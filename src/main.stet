@@ -33,6 +33,11 @@ type Time = Duration where it > 0s, "has to be more than 0s"
 type ByteCount = Int where it > 0, "has to be more than 0"
 
 fn rehearse(options: Options) -> u8 {
+  // The exit code is 0 only if every trial passed, and it's 1 if any failed.
+  claim if succeeds {
+    any rehearsal.run(_, _) returned grades { result == exit_code_for(grades) }
+  }
+
   setup = trial.Setup {
     client: options.client,
     server: options.server,

@@ -111,3 +111,49 @@ test "a wrong command line is refused" {
     expect run_command("--help").stdout.contains("usage")
   })
 }
+
+// Returns the names of the trials that have this mark, such as "FAIL".
+fn trials_marked(mark: Str, report: Str) -> Text {
+  rows = report.lines().filter(line => line.starts_with(mark))
+  rows.filter_map(row => row.words().get(1)).join(" ")
+}
+
+// Has the client follow this script in the next trials, in place of its usual one.
+fn script_next_clients(count: Int, steps: [ScriptStep]) {
+  for _ in 0..count {
+    Exec.register_once("/bin/sh", Script { steps: copy steps }, ["client"])
+  }
+}
+
+// Never lies, and never has to be cut off.
+const modest_client: List<ScriptStep> = [:stdout("pay\n"), :sleep(1s), :stdout("@screen unknown\n")]
+
+test "a trial whose step never comes isn't passed" {
+  with_programs(modest_client, plain_server, () => {
+    script_next_clients(2, modest_client + [:stdout("@screen unknown\nbye\n")])
+    ran = run_command(programs)
+    expect ran.exit_code == 2
+    expect trials_marked("????", ran.stdout)
+      == "kill-after:screen2 lose:c2 double:c2 delay:c2 hold:c2 kill-before:c2 kill-after:c2"
+    expect ran.stdout.count("! The conversation never reached the step") == 7
+    expect ran.stdout.ends_with("22 trials: 15 passed, 0 failed, 7 inconclusive\n")
+  })
+}
+
+test "nothing is disturbed if the two clean trials end differently" {
+  with_programs(modest_client, plain_server, () => {
+    script_next_clients(1, modest_client + [:stdout("@screen paid\n")])
+    ran = run_command(programs)
+    expect ran.exit_code == 2 and ran.stdout.contains("! This differs from the first clean trial.")
+    expect ran.stdout.ends_with("2 trials: 1 passed, 0 failed, 1 inconclusive\n")
+  })
+}
+
+test "an offense in the clean trials doesn't stop the rehearsal" {
+  with_programs(modest_client + [:stdout("@screen failed\n")], plain_server, () => {
+    ran = run_command(programs)
+    expect ran.exit_code == 1
+    expect trials_marked("pass", ran.stdout) == "lose:c1"
+    expect ran.stdout.ends_with("16 trials: 1 passed, 15 failed, 0 inconclusive\n")
+  })
+}

@@ -1,6 +1,6 @@
 // Learns the clean conversation, and then runs a trial for each way to disturb it.
 import io
-import ./fault
+import ./fault { Fault }
 import ./record { Event }
 import ./report
 import ./trial { Setup }
@@ -10,9 +10,28 @@ type Rehearsal { setup: read Setup, is_verbose: Bool, grades: List<Grade> = [], 
 
 // Prints each trial as it ends, and returns all their grades.
 pub fn run(setup: Setup, is_verbose: Bool) -> List<Grade> {
+  // Each trial is judged against the fault that it was run with, and its grade is counted.
+  claim if succeeds {
+    every trial.run(_, planned) returned events { is_counted(events, planned, result) }
+  }
+
+  // A rehearsal only passes if it has run the whole plan for a clean conversation.
+  claim if succeeds and result.all(grade => grade is :passed) {
+    any trial.run(_, undisturbed) returned clean {
+      undisturbed is none
+        and every planned in fault.plan(clean) { trial.run(fault: planned) returned _ }
+    }
+  }
+
   var rehearsal = Rehearsal { setup, is_verbose }
   if rehearsal.learn() is some(clean) {
-    for planned in fault.plan(clean) {
+    faults = fault.plan(clean)
+    for at, planned in faults {
+      invariant every done in faults[..at] { trial.run(fault: done) returned _ }
+      invariant every trial.run(_, tried) returned record {
+        is_counted(record, tried, rehearsal.grades)
+      }
+
       events = trial.run(setup, planned)
       rehearsal.announce(planned.trial_name(), events, verdict.judge(events, planned))
     }
@@ -26,9 +45,21 @@ pub fn run(setup: Setup, is_verbose: Bool) -> List<Grade> {
   rehearsal.grades
 }
 
+// Whether the grades show that this trial failed or couldn't be judged, if it did.
+spec fn is_counted(events: [Event], planned: Fault?, grades: [Grade]) -> Bool {
+  grade = verdict.judge(events, planned).grade()
+  grade is :passed or grades.has(grade)
+}
+
 // Returns the clean conversation, or none if it's no use as a model for the other trials. It's run
 // twice, which exposes most programs that keep their state where a trial can't clear it.
 fn Rehearsal.learn(edit self) -> List<Event>? {
+  claim if succeeds and result is some(clean) { trial.run(fault: none) returned clean }
+  claim if succeeds and result is none { @grades.any(grade => grade is not :passed) }
+  claim if succeeds {
+    every trial.run(_, planned) returned events { is_counted(events, planned, @grades) }
+  }
+
   first = trial.run(@setup, none)
   first_verdict = verdict.judge_clean(first, none)
   @announce("clean", first, first_verdict)
@@ -41,6 +72,8 @@ fn Rehearsal.learn(edit self) -> List<Event>? {
 }
 
 fn Rehearsal.announce(edit self, name: Str, events: [Event], judged: Verdict) {
+  claim if succeeds { @grades == old @grades + [judged.grade()] }
+
   io.write_stdout(report.describe_trial(name, events, judged, @is_verbose))
   @grades.push(judged.grade())
   if events.any(event => event is :stopped(:client, _)) { @cut_offs += 1 }
