@@ -28,6 +28,13 @@ type Trial {
 
 // Returns the trial's record. By then its processes and its files are gone.
 pub fn run(setup: Setup, fault: Fault?) -> List<Event> {
+  // The relay is given this trial's fault.
+  claim before Relay.new(_, given) { given == fault }
+
+  // A program is only ever stopped by SIGKILL, with no grace for it or its descendants.
+  claim before Children<Side>.add(stop: stop) { stop.signal is :kill and stop.grace == 0s }
+  claim before exec.start(_, options) { options.group == :tree(0s) }
+
   io.with_temp_folder(folder => {
     var trial = Trial {
       setup,

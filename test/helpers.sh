@@ -18,6 +18,11 @@ expect_exit() {
 
 expect_text() { grep -qF -- "$1" out || fail "expected '$1' in:"; }
 
+expect_count() {
+  count=$(grep -c "$2" "$1" || true)
+  [ "$count" = "$3" ] || fail "expected '$2' $3 times in $1, but got $count"
+}
+
 # Checks the names of all the trials that failed.
 expect_failures() {
   failures=$(awk '$1 == "FAIL" { printf "%s%s", gap, $2; gap = " " }' out)

@@ -1,0 +1,29 @@
+#!/bin/sh
+# Checks that a client is really killed, and has no chance to save anything on its way out.
+set -eu
+. "$(dirname "$0")/helpers.sh"
+
+# The first start stays until it's killed, and leaves last words if it's given a signal that it can
+# catch, or sees its input end. A restart exits at once.
+cat > clinging.sh <<'END'
+if [ -e "$STATE_DIR/started" ]; then
+  echo '@screen unknown restarted'
+  exit
+fi
+
+touch "$STATE_DIR/started"
+for signal in HUP INT QUIT TERM USR1 USR2; do trap "echo $signal >> last-words" $signal; done
+echo '@screen unknown'
+echo 'pay 1'
+while read -r _; do :; done
+echo 'end of input' >> last-words
+END
+
+# The trials that don't kill this client cut it off, which is no gentler.
+expect_exit 0 "$PROGRAM" --client 'exec sh clinging.sh' --server 'exec examples/server.sh' \
+  --patience 2s -v
+[ ! -e last-words ] || fail "a client had time for last words: $(cat last-words)"
+expect_text '15 trials: 15 passed'
+expect_text 'The client was cut off in 10 trials.'
+expect_count out 'the client is KILLED' 5
+expect_count out 'SCREEN unknown: restarted' 5
