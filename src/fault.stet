@@ -1,13 +1,14 @@
 // The ways to disturb a conversation, and the plan that tries each of them at each step.
-import ./record { Event, Message, Side }
+import ./record { Event, Fate, Message, Side }
 
-pub table Mishap | word: Str     | kills: Bool {
-  lose           | "lose"        | false
-  double         | "double"      | false
-  delay          | "delay"       | false  // The sender's next message overtakes it.
-  hold           | "hold"        | false  // It arrives once the client has finished.
-  kill_before    | "kill-before" | true   // The client dies, and the message with it.
-  kill_after     | "kill-after"  | true   // The message is delivered, and then the client dies.
+// `fate` is what becomes of the message, if the other side is still there.
+pub table Mishap | word: Str     | fate: Fate        | kills: Bool {
+  lose           | "lose"        | :lost             | false
+  double         | "double"      | :doubled          | false
+  delay          | "delay"       | :held             | false  // The sender's next message overtakes it.
+  hold           | "hold"        | :held             | false  // It arrives once the client has finished.
+  kill_before    | "kill-before" | :died_with_client | true
+  kill_after     | "kill-after"  | :delivered        | true
 }
 
 // The one thing that goes wrong in a trial. Screens are numbered from 1, as messages are.
@@ -32,12 +33,63 @@ pub fn Fault.mishap_for(self, message: Message) -> Mishap? {
 // Whether the trial put this fault to the test. A message that nobody is left to hear counts, since
 // there's then nothing to disturb.
 pub fn Fault.came_up(self, events: [Event]) -> Bool {
-  events.any(event => match event {
-    :message(message, fate) =>
-      @mishap_for(message) is some(mishap) and (fate is :unheard or not mishap.kills)
-    :client_restarted => true
+  claim result == has_happened(self, events)
+
+  var screens = 0, is_kill_due = false
+  for at, event in events {
+    invariant screens == events[..at].count(earlier => earlier is :screen(_, _))
+    invariant is_kill_due == any step in 0..at { is_kill_step(self, events, step) }
+    invariant every step in 0..at { not is_disturbed(self, events[step]) }
+    invariant every restart in 0..at { not is_restart_for(self, events, restart) }
+
+    if event is :message(message, fate) and @mishap_for(message) is some(mishap) {
+      if fate is :unheard or (fate == mishap.fate and not mishap.kills) { return true }
+      if fate == mishap.fate { is_kill_due = true }
+    } else if event is :screen(_, _) {
+      screens += 1
+      if self == :kill_after_screen(screens) { is_kill_due = true }
+    } else if event is :client_restarted and is_kill_due {
+      return true
+    }
+  }
+
+  false
+}
+
+// Whether the record shows the disturbance that the fault names, at the step that it names.
+pub spec fn has_happened(fault: Fault, events: [Event]) -> Bool {
+  any at in 0..events.size {
+    is_disturbed(fault, events[at]) or is_restart_for(fault, events, at)
+  }
+}
+
+spec fn is_disturbed(fault: Fault, event: Event) -> Bool {
+  :message(message, fate) = event else return false
+  :message(mishap, from, number) = fault else return false
+  message.from == from
+    and message.number == number
+    and (mishap, fate) is (:lose, :lost)
+      | (:double, :doubled)
+      | (:delay | :hold, :held)
+      | (_, :unheard)
+}
+
+spec fn is_restart_for(fault: Fault, events: [Event], at: Int) -> Bool {
+  events.get(at) is some(:client_restarted)
+    and any step in 0..at { is_kill_step(fault, events, step) }
+}
+
+// Whether the event at this position is the one that the fault kills the client at.
+pub spec fn is_kill_step(fault: Fault, events: [Event], at: Int) -> Bool {
+  event = events.get(at) else return false
+  match (fault, event) {
+    (:message(:kill_before, from, number), :message(message, :died_with_client))
+      | (:message(:kill_after, from, number), :message(message, :delivered)) =>
+        message.from == from and message.number == number
+    (:kill_after_screen(number), :screen(_, _)) =>
+      events[..at].count(earlier => earlier is :screen(_, _)) == number - 1
     else => false
-  })
+  }
 }
 
 // Lists the faults to try, in the order of the clean conversation.

@@ -20,3 +20,28 @@ test "a kill has only come up if the client was restarted, or had already gone" 
   expect kill.came_up([message(:server, 1), :client_killed, :client_restarted])
   expect kill.came_up([:message(Message { from: :server, number: 1, text: [] }, :unheard)])
 }
+
+test "a fault hasn't come up if its message met any other fate" {
+  (mishap, intended) = each(
+    (Mishap.lose, Fate.lost),
+    (Mishap.double, Fate.doubled),
+    (Mishap.delay, Fate.held),
+    (Mishap.hold, Fate.held),
+    (Mishap.kill_before, Fate.died_with_client),
+    (Mishap.kill_after, Fate.delivered),
+  )
+  fate = each(Fate.all)
+  sent = Message { from: :client, number: 1, text: [] }
+  events: List<Event> = [:message(sent, fate), :client_killed, :client_restarted]
+  expect Fault.message(mishap, :client, 1).came_up(events) == (fate == intended or fate is :unheard)
+  expect not Fault.message(mishap, :client, 2).came_up(events)
+  expect not Fault.message(mishap, :server, 1).came_up(events)
+}
+
+test "a restart doesn't count if it comes before the step" {
+  screen: Event = :screen(:unknown, [])
+  events: List<Event> = [screen, :client_killed, :client_restarted, message(:client, 1), screen]
+  expect Fault.kill_after_screen(1).came_up(events)
+  expect not Fault.kill_after_screen(2).came_up(events)
+  expect not Fault.message(:kill_after, :client, 1).came_up(events)
+}

@@ -159,7 +159,7 @@ fn Relay.pass_on(edit self, from: Side, take text: List<u8>, now: Duration) {
   }
 
   mishap = @fault?.mishap_for(message)
-  fate = fate_of(mishap, @is_listening(from.peer()))
+  fate: Fate = if @is_listening(from.peer()) { mishap?.fate else :delivered } else { :unheard }
   @events.push(:message(message, fate))
   if mishap?.kills == true and @phase is :talking {
     if from is :client { @kill_client() } else { @phase = :about_to_kill(now + reaction_time) }
@@ -168,15 +168,6 @@ fn Relay.pass_on(edit self, from: Side, take text: List<u8>, now: Duration) {
   } else if @fault is some(:message(:delay, sender, _)) and sender == from {
     @release(now)
   }
-}
-
-table fate_of(mishap: Mishap?, is_heard: Bool) -> Fate {
-  _                           | false => :unheard
-  none or some(:kill_after)   | true  => :delivered
-  some(:lose)                 | true  => :lost
-  some(:double)               | true  => :doubled
-  some(:delay) or some(:hold) | true  => :held
-  some(:kill_before)          | true  => :died_with_client
 }
 
 // Lets go of the message that's being held back, if there is one.

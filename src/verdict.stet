@@ -1,5 +1,5 @@
 // Judges a trial from its record, by comparing the server's charges with the client's screens.
-import ./fault { Fault }
+import ./fault { Fault, has_happened }
 import ./record { Event, Outcome }
 
 pub type Grade = passed | failed | inconclusive
@@ -35,11 +35,14 @@ pub fn judge(events: [Event], fault: Fault?) -> Verdict {
   }
 
   // A trial only passes if there's a screen to judge, and the server's reports are all in.
-  claim if result.grade() is :passed {
-    events.any(event => event is :screen(_, _))
-      and events.any(event => event is :server_input_closed)
-      and events.any(event => event is :exited(:server, :code(0)))
-      and events.all(event => event is not :unreadable(_, _) | :abandoned)
+  claim if result.grade() is :passed { is_complete(events) }
+
+  // A disturbed trial only passes if its disturbance happened.
+  claim if result.grade() is :passed and fault is some(planned) { has_happened(planned, events) }
+
+  // Nothing else keeps a trial from being judged.
+  claim if is_complete(events) and (fault is not some(planned) or has_happened(planned, events)) {
+    result.grade() is not :inconclusive
   }
 
   var doubts = List<Doubt>()
@@ -53,6 +56,13 @@ pub fn judge(events: [Event], fault: Fault?) -> Verdict {
   if last_screen(events) is none { doubts.push(:nothing_shown) }
   if fault is some(planned) and not planned.came_up(events) { doubts.push(:fault_missed) }
   Verdict { offenses: find_offenses(events), doubts }
+}
+
+spec fn is_complete(events: [Event]) -> Bool {
+  events.any(event => event is :screen(_, _))
+    and events.any(event => event is :server_input_closed)
+    and events.any(event => event is :exited(:server, :code(0)))
+    and events.all(event => event is not :unreadable(_, _) | :abandoned)
 }
 
 spec fn is_truthful(event: Event, charges: Int) -> Bool {
