@@ -157,3 +157,17 @@ test "an offense in the clean trials doesn't stop the rehearsal" {
     expect ran.stdout.ends_with("16 trials: 1 passed, 15 failed, 0 inconclusive\n")
   })
 }
+
+test "two charges fail a trial that's abandoned while the client is about to be killed" {
+  flood = "@charge\n@charge\n{"more\n".repeat(20)}"
+  server: List<ScriptStep> = [:read_until("pay\n"), :stdout("ok\n"), :sleep(50ms), :stdout(flood)]
+  with_programs(modest_client, plain_server, () => {
+    for _ in 0..13 {
+      Exec.register_once("/bin/sh", Script { steps: plain_server }, ["server"])
+    }
+
+    Exec.register_once("/bin/sh", Script { steps: server }, ["server"])
+    ran = run_command("{programs} --max-output 100")
+    expect ran.exit_code == 1 and trials_marked("FAIL", ran.stdout) == "kill-after:s1"
+  })
+}

@@ -100,9 +100,12 @@ pub fn Relay.tick(edit self, now: Duration) {
   }
 }
 
-pub fn Relay.abandon(edit self) {
+// What the programs had already printed is still recorded, since it may hold an offense.
+pub fn Relay.abandon(edit self, now: Duration) {
   @events.push(:abandoned)
   @phase = :over
+  @release(now)
+  @hear_postponed(now)
 }
 
 fn Relay.hear_client(edit self, take input: Input, now: Duration) {
@@ -181,7 +184,7 @@ fn Relay.release(edit self, now: Duration) {
 fn Relay.is_listening(self, side: Side) -> Bool {
   match side {
     :client => @phase is :talking
-    :server => not @server_has_exited
+    :server => not @server_has_exited and @phase is not :over
   }
 }
 
@@ -205,6 +208,10 @@ fn Relay.restart_client(edit self, now: Duration) {
   @events.push(:client_restarted)
   @phase = :talking
   @last_activity = now
+  @hear_postponed(now)
+}
+
+fn Relay.hear_postponed(edit self, now: Duration) {
   for input in replace(edit @postponed, []) { @hear_server(input, now) }
 }
 

@@ -223,6 +223,29 @@ test "the client is killed once, after the chosen screen" {
     """
 }
 
+test "a trial that's abandoned during a kill still records what the server had printed" {
+  var relay = relay_with(:kill_after, :client, 1)
+  relay.say(:client, "pay")
+  for line in ["@charge", "@charge", "ok"] { relay.say(:server, line) }
+  relay.abandon(0s)
+  expect relay.story() == """
+    c1 client -> server: pay
+    the client is KILLED
+    the trial is abandoned
+    CHARGE
+    CHARGE
+    s1 server -> client: ok [UNHEARD]
+    """
+}
+
+test "a message that's held back is never heard if the trial is abandoned" {
+  from = each(Side.all)
+  var relay = relay_with(each(Mishap.delay, Mishap.hold), from, 1)
+  relay.say(from, "hello")
+  relay.abandon(0s)
+  expect relay.events is [:message(_, :held), :abandoned, :message(_, :unheard)]
+}
+
 type Step = request | reply | screen | charge | client_exits | server_exits | short_wait | long_wait
 type Ordinal = Int where 1 <= it <= 3
 
@@ -289,11 +312,14 @@ test "whatever the two programs do, the record accounts for every line" (
   }
 
   var world = World { relay: Relay.new(timing, planned) }
-  for step in steps + [:client_exits, :client_exits, :server_exits] {
+  is_abandoned = each(false, true)
+  ending: List<Step> = if is_abandoned { [] } else { [:client_exits, :client_exits, :server_exits] }
+  for step in steps + ending {
     world.step(step)
     expect world.relay.is_over() == not (world.client_is_running() or world.server_is_running)
   }
 
+  if is_abandoned { world.relay.abandon(world.now) }
   expect world.relay.is_over() and world.count(:client_restarted) <= 1
   expect world.count(:charge([])) == world.charges
   expect world.count(:screen(:paid, [])) == world.screens

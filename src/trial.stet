@@ -63,7 +63,7 @@ fn Trial.play(edit self) {
     tasks.limit_waits(max(time_left, 0s), () => @processes.wait())
     if tasks.is_canceled() { fail error.other("interrupted") }
     while @processes.next() is some(news) { @handle(news) }
-    if @output_bytes > @setup.max_output_bytes { @relay.abandon() }
+    if @output_bytes > @setup.max_output_bytes { @relay.abandon(@elapsed()) }
     @relay.tick(@elapsed())
     @carry_out_events()
   }
