@@ -1,9 +1,10 @@
 // Decides what happens in one trial. It's told what the two programs do and what time it is, and
 // answers by adding events to its record. The caller acts on those events and on nothing else, so
 // the record can't differ from what was done.
-import ./fault { Fault, Mishap }
+import ./fault { Fault }
 import ./protocol
 import ./record { Event, Exit, Fate, Message, Side, StopReason }
+import ./record_rules { is_allowed, is_as_named, is_kill }
 
 pub data Timing {
   // The longest silence to sit through, and the longest that a message is held back.
@@ -50,23 +51,33 @@ pub type Relay {
   claim if @held is some(held) { is_allowed(:message(held.message, :held), @fault) }
   claim if @phase is :about_to_kill(_) | :killing { is_kill(@fault) }
 
-spec fn is_allowed(event: Event, fault: Fault?) -> Bool {
-  match event {
-    :message(message, :lost) => names(fault, :lose, message)
-    :message(message, :doubled) => names(fault, :double, message)
-    :message(message, :held | :released) =>
-      names(fault, :delay, message) or names(fault, :hold, message)
-    :message(_, :died_with_client) | :client_killed | :client_restarted => is_kill(fault)
-    else => true
+  // The message that the fault names doesn't slip through.
+  claim every event in @events { is_as_named(event, @fault) }
+
+  // The client is killed at most once, and started again at most once.
+  claim @events.count(event => event is :client_killed) <= 1
+  claim @events.count(event => event is :client_restarted) <= 1
+  claim if @phase is :about_to_kill(_) { @events.all(event => event is not :client_killed) }
+  claim if @phase is :about_to_kill(_) | :killing {
+    @events.all(event => event is not :client_restarted)
   }
-}
+  claim is_reached(@fault, @client_messages, @server_messages, @screens)
+    or (@phase is not :about_to_kill(_) | :killing
+      and @events.all(event => event is not :client_killed | :client_restarted))
 
-spec fn names(fault: Fault?, mishap: Mishap, message: Message) -> Bool {
-  fault == :message(mishap, message.from, message.number)
-}
-
-spec fn is_kill(fault: Fault?) -> Bool {
-  fault is some(:message(:kill_before | :kill_after, _, _) | :kill_after_screen(_))
+// Whether these counts have got as far as the fault's step, which can't then come again.
+spec fn is_reached(
+  fault: Fault?,
+  client_messages: Int,
+  server_messages: Int,
+  screens: Int,
+) -> Bool {
+  match fault {
+    some(:message(_, :client, number)) => client_messages >= number
+    some(:message(_, :server, number)) => server_messages >= number
+    some(:kill_after_screen(number)) => screens >= number
+    none => false
+  }
 }
 
 // With no fault, the conversation is left alone.
@@ -113,7 +124,7 @@ fn Relay.hear_client(edit self, take input: Input, now: Duration) {
     :line(line) => {
       @hear_line(:client, line, now)
 
-      // It has acted on what it was given, so there's no need to wait any longer.
+      // Either this line is the step, or it shows that the client has acted on what it was given.
       if @phase is :about_to_kill(_) { @kill_client() }
     }
     :log(line) => @events.push(:log(:client, line))
@@ -145,7 +156,9 @@ fn Relay.hear_line(edit self, from: Side, line: [u8], now: Duration) {
     :screen(outcome, words) => {
       @events.push(:screen(outcome, words))
       @screens += 1
-      if @fault == :kill_after_screen(@screens) and @phase is :talking { @kill_client() }
+      if @fault == :kill_after_screen(@screens) and @phase is :talking {
+        @phase = :about_to_kill(now)
+      }
     }
     :charge(words) => @events.push(:charge(words))
     :unreadable => @events.push(:unreadable(from, copy line))
@@ -165,7 +178,7 @@ fn Relay.pass_on(edit self, from: Side, take text: List<u8>, now: Duration) {
   fate: Fate = if @is_listening(from.peer()) { mishap?.fate else :delivered } else { :unheard }
   @events.push(:message(message, fate))
   if mishap?.kills == true and @phase is :talking {
-    if from is :client { @kill_client() } else { @phase = :about_to_kill(now + reaction_time) }
+    @phase = :about_to_kill(now + reaction_time)
   } else if fate is :held {
     @held = Held { message, until: now + @timing.patience }
   } else if @fault is some(:message(:delay, sender, _)) and sender == from {
@@ -196,14 +209,14 @@ fn Relay.stop(edit self, side: Side, reason: StopReason) {
 fn Relay.is_client_dying(self) -> Bool { @phase is :about_to_kill(_) | :killing }
 
 fn Relay.kill_client(edit self) {
-  proved require is_kill(@fault)
+  proved require @phase is :about_to_kill(_)
 
   @events.push(:client_killed)
   @phase = :killing
 }
 
 fn Relay.restart_client(edit self, now: Duration) {
-  proved require is_kill(@fault)
+  proved require @is_client_dying()
 
   @events.push(:client_restarted)
   @phase = :talking

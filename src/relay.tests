@@ -1,3 +1,4 @@
+import ./fault { Mishap }
 import ./report
 
 const timing = Timing { patience: 5s, limit: 1m }
