@@ -1,6 +1,6 @@
 // The terms of the relay's claims, which say what a trial's record may hold. None of this is built.
-import ./fault { Fault, Mishap }
-import ./record { Event, Message }
+import ./fault { Fault, Mishap, is_kill_step }
+import ./record { Event, Message, Side }
 
 pub spec fn is_allowed(event: Event, fault: Fault?) -> Bool {
   match event {
@@ -31,5 +31,32 @@ pub spec fn is_as_named(event: Event, fault: Fault?) -> Bool {
     :delay | :hold => fate is :held | :released
     :kill_before => fate is :died_with_client
     :kill_after => fate is :delivered
+  }
+}
+
+// Whether the event at this position is the step at which the trial kills the client.
+pub spec fn is_step(fault: Fault?, events: [Event], at: Int) -> Bool {
+  fault is some(planned) and is_kill_step(planned, events, at)
+}
+
+pub spec fn has_step_before(fault: Fault?, events: [Event], end: Int) -> Bool {
+  any at in 0..end { is_step(fault, events, at) }
+}
+
+// Whether, before this position, the side has exited or been stopped, and not been started again.
+pub spec fn has_gone_before(side: Side, events: [Event], end: Int) -> Bool {
+  any at in 0..end {
+    events.get(at) is some(event)
+      and is_end_of(side, event)
+      and (side is :server
+        or every later in at + 1..end { events.get(later) is not some(:client_restarted) })
+  }
+}
+
+spec fn is_end_of(side: Side, event: Event) -> Bool {
+  match event {
+    :exited(ended, _) | :stopped(ended, _) => ended == side
+    :abandoned => true
+    else => false
   }
 }

@@ -4,7 +4,9 @@
 import ./fault { Fault }
 import ./protocol
 import ./record { Event, Exit, Fate, Message, Side, StopReason }
-import ./record_rules { is_allowed, is_as_named, is_kill }
+import ./record_rules {
+  has_gone_before, has_step_before, is_allowed, is_as_named, is_kill, is_step,
+}
 
 pub data Timing {
   // The longest silence to sit through, and the longest that a message is held back.
@@ -65,6 +67,40 @@ pub type Relay {
     or (@phase is not :about_to_kill(_) | :killing
       and @events.all(event => event is not :client_killed | :client_restarted))
 
+  // Neither happens before the step that the fault names.
+  claim every at, event in @events {
+    if event is :client_killed | :client_restarted { has_step_before(@fault, @events, at) }
+  }
+  claim if @phase is :about_to_kill(_) | :killing { has_step_before(@fault, @events, @events.size) }
+  claim @screens == @events.count(event => event is :screen(_, _))
+
+  // The client is only started again once it has been killed, or has just exited by itself.
+  claim every at, event in @events {
+    if event is :client_restarted {
+      @events[..at].has(:client_killed) or @events.get(at - 1) is some(:exited(:client, _))
+    }
+  }
+  claim if @phase is :killing { @events.has(:client_killed) }
+
+  // Once the step has come, the client is killed, unless it has gone or the trial is abandoned.
+  claim every at in 0..@events.size {
+    if is_step(@fault, @events, at) {
+      @phase is :about_to_kill(_)
+        or @events.any(event => event is :client_killed | :client_restarted | :abandoned)
+        or has_gone_before(:client, @events, at)
+    }
+  }
+
+  // A message is only unheard if the other side has gone.
+  claim every at, event in @events {
+    if event is :message(message, :unheard) { has_gone_before(message.from.peer(), @events, at) }
+  }
+  claim @phase is :talking | :about_to_kill(_) | :killing
+    or has_gone_before(:client, @events, @events.size)
+  claim if @server_has_exited or @phase is :stopping_server | :over {
+    has_gone_before(:server, @events, @events.size)
+  }
+
 // Whether these counts have got as far as the fault's step, which can't then come again.
 spec fn is_reached(
   fault: Fault?,
@@ -86,6 +122,12 @@ pub fn Relay.new(timing: Timing, fault: Fault?) -> Relay { Relay { timing, fault
 pub fn Relay.is_over(self) -> Bool { @phase is :over }
 
 pub fn Relay.hear(edit self, from: Side, take input: Input, now: Duration) {
+  // A kill never waits past a line of the client's, and isn't put off by anything else.
+  claim if from is :client and input is :line(_) { @phase is not :about_to_kill(_) }
+  claim if @phase is :about_to_kill(time) {
+    if old @phase is :about_to_kill(due) { time == due } else { time == now + 100ms }
+  }
+
   if from is :client { @hear_client(input, now) } else { @hear_server(input, now) }
 }
 
@@ -99,6 +141,11 @@ pub fn Relay.deadline(self) -> Duration? {
 }
 
 pub fn Relay.tick(edit self, now: Duration) {
+  // A kill that's due is made.
+  claim if old @phase is :about_to_kill(due) and now >= due {
+    @events == old @events + [:client_killed]
+  }
+
   deadline = @deadline() else return
   if now < deadline { return }
   match @phase {
@@ -150,6 +197,8 @@ fn Relay.hear_server(edit self, take input: Input, now: Duration) {
 }
 
 fn Relay.hear_line(edit self, from: Side, line: [u8], now: Duration) {
+  proved require from is :client or not @is_client_dying()
+
   @last_activity = now
   match protocol.parse_line(from, line) {
     :message(text) => @pass_on(from, text, now)
@@ -166,6 +215,8 @@ fn Relay.hear_line(edit self, from: Side, line: [u8], now: Duration) {
 }
 
 fn Relay.pass_on(edit self, from: Side, take text: List<u8>, now: Duration) {
+  proved require from is :client or not @is_client_dying()
+
   edit count = if from is :client { @client_messages } else { @server_messages }
   count += 1
   message = Message { from, number: count, text }
@@ -177,7 +228,7 @@ fn Relay.pass_on(edit self, from: Side, take text: List<u8>, now: Duration) {
   mishap = @fault?.mishap_for(message)
   fate: Fate = if @is_listening(from.peer()) { mishap?.fate else :delivered } else { :unheard }
   @events.push(:message(message, fate))
-  if mishap?.kills == true and @phase is :talking {
+  if mishap?.kills == true and fate is not :unheard and @phase is :talking {
     @phase = :about_to_kill(now + reaction_time)
   } else if fate is :held {
     @held = Held { message, until: now + @timing.patience }
@@ -202,6 +253,8 @@ fn Relay.is_listening(self, side: Side) -> Bool {
 }
 
 fn Relay.stop(edit self, side: Side, reason: StopReason) {
+  proved require if side is :client { @phase is :talking } else { @phase is :finishing(_) }
+
   @events.push(:stopped(side, reason))
   @phase = if side is :client { :stopping_client } else { :stopping_server }
 }
@@ -217,6 +270,7 @@ fn Relay.kill_client(edit self) {
 
 fn Relay.restart_client(edit self, now: Duration) {
   proved require @is_client_dying()
+  proved require @phase is :killing or @events.last() is some(:exited(:client, _))
 
   @events.push(:client_restarted)
   @phase = :talking
@@ -231,6 +285,8 @@ fn Relay.hear_postponed(edit self, now: Duration) {
 // The client has gone for good, so the server gets any message that was held, and then its last
 // chance to report a charge.
 fn Relay.finish(edit self, now: Duration) {
+  proved require not @is_client_dying() and has_gone_before(:client, @events, @events.size)
+
   @phase = if @server_has_exited { :over } else { :finishing(now + @timing.patience) }
   @release(now)
   if not @server_has_exited { @events.push(:server_input_closed) }

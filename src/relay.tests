@@ -206,6 +206,17 @@ test "a client that exits just before its kill is still started again" {
     """
 }
 
+test "the client isn't killed at a message that nobody is left to hear" {
+  var relay = relay_with(each(Mishap.kill_before, Mishap.kill_after), :client, 1)
+  relay.quit(:server)
+  relay.say(:client, "pay")
+  relay.tick(1s)
+  expect relay.story() == """
+    the server exits
+    c1 client -> server: pay [UNHEARD]
+    """
+}
+
 test "the client is killed once, after the chosen screen" {
   var relay = Relay.new(timing, :kill_after_screen(2))
   relay.say(:client, "@screen unknown")
