@@ -13,6 +13,21 @@ pub fn parse_line(from: Side, line: [u8]) -> Line {
   // An ordinary message is passed on byte for byte.
   claim if line.is_empty() or line[0] != '@' { result is :message(text) and text == line }
 
+  // A report is never passed on as a message, even if it's misspelled.
+  claim if line.starts_with("@") and not line.starts_with("@@") { result is not :message(_) }
+
+  // A charge or a success that's reported as README.md says is read as one, and none is made up.
+  claim if result is :charge(_) { line.starts_with("@charge") }
+  claim if from is :server and (line == "@charge".bytes or line.starts_with("@charge ")) {
+    result is :charge(_)
+  }
+
+  claim if from is :client and (line == "@screen paid".bytes or line.starts_with("@screen paid ")) {
+    result is :screen(:paid, _)
+  }
+
+  claim if result is :screen(_, _) { line.starts_with("@screen") }
+
   // The client can't report a charge, and the server can't speak for the screen.
   claim if result is :charge(_) { from is :server }
   claim if result is :screen(_, _) { from is :client }

@@ -1,5 +1,6 @@
 // The terms of the relay's claims, which say what a trial's record may hold. None of this is built.
 import ./fault { Fault, Mishap, is_kill_step }
+import ./protocol { Line }
 import ./record { Event, Message, Side }
 
 pub spec fn is_allowed(event: Event, fault: Fault?) -> Bool {
@@ -58,5 +59,18 @@ spec fn is_end_of(side: Side, event: Event) -> Bool {
     :exited(ended, _) | :stopped(ended, _) => ended == side
     :abandoned => true
     else => false
+  }
+}
+
+// Whether the event says what the line did. If that's a message, it has to have this number.
+pub spec fn is_record_of(event: Event, from: Side, line: Line, number: Int) -> Bool {
+  match line {
+    :message(text) => event is :message(message, _)
+      and message.from == from
+      and message.number == number
+      and message.text == text
+    :screen(outcome, words) => event == :screen(outcome, words)
+    :charge(words) => event == :charge(words)
+    :unreadable => event is :unreadable(side, _) and side == from
   }
 }

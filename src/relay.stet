@@ -5,7 +5,7 @@ import ./fault { Fault }
 import ./protocol
 import ./record { Event, Exit, Fate, Message, Side, StopReason }
 import ./record_rules {
-  has_gone_before, has_step_before, is_allowed, is_as_named, is_kill, is_step,
+  has_gone_before, has_step_before, is_allowed, is_as_named, is_kill, is_record_of, is_step,
 }
 
 pub data Timing {
@@ -101,6 +101,35 @@ pub type Relay {
     has_gone_before(:server, @events, @events.size)
   }
 
+  // The server's lines only wait during a kill, so a trial that's over has them all in its record.
+  claim @postponed.is_empty() or @phase is :about_to_kill(_) | :killing
+
+  // Nothing in the record is ever changed or removed.
+  claim every method { @events.starts_with(old @events) }
+
+// The charges that are in the record, or are waiting to go there.
+spec fn Relay.charges_heard(self) -> Int {
+  @events.count(event => event is :charge(_)) + @postponed.sum(input => charges_in(:server, input))
+}
+
+// Whether this line's event is the first one since `before`, and a message took the next number.
+spec fn Relay.has_recorded(self, from: Side, line: [u8], before: Relay) -> Bool {
+  event = @events.get(before.events.size) else return false
+  is_record_of(event, from, protocol.parse_line(from, line), before.messages_from(from) + 1)
+    and Side.all.all(
+      side => @messages_from(side)
+        == before.messages_from(side) + if side == from and event is :message(_, _) { 1 } else { 0 }
+    )
+}
+
+spec fn Relay.messages_from(self, side: Side) -> Int {
+  if side is :client { @client_messages } else { @server_messages }
+}
+
+spec fn charges_in(from: Side, input: Input) -> Int {
+  if input is :line(line) and protocol.parse_line(from, line) is :charge(_) { 1 } else { 0 }
+}
+
 // Whether these counts have got as far as the fault's step, which can't then come again.
 spec fn is_reached(
   fault: Fault?,
@@ -122,6 +151,14 @@ pub fn Relay.new(timing: Timing, fault: Fault?) -> Relay { Relay { timing, fault
 pub fn Relay.is_over(self) -> Bool { @phase is :over }
 
 pub fn Relay.hear(edit self, from: Side, take input: Input, now: Duration) {
+  // Each charge that the server reports is recorded once, and none is made up.
+  claim @charges_heard() == (old self).charges_heard() + charges_in(from, input)
+
+  // A line is the next thing in the record, unless it has to wait for a kill.
+  claim if input is :line(line) and (from is :client or not (old self).is_client_dying()) {
+    @has_recorded(from, line, old self)
+  }
+
   // A kill never waits past a line of the client's, and isn't put off by anything else.
   claim if from is :client and input is :line(_) { @phase is not :about_to_kill(_) }
   claim if @phase is :about_to_kill(time) {
@@ -141,6 +178,8 @@ pub fn Relay.deadline(self) -> Duration? {
 }
 
 pub fn Relay.tick(edit self, now: Duration) {
+  claim @charges_heard() == (old self).charges_heard()
+
   // A kill that's due is made.
   claim if old @phase is :about_to_kill(due) and now >= due {
     @events == old @events + [:client_killed]
@@ -160,13 +199,18 @@ pub fn Relay.tick(edit self, now: Duration) {
 
 // What the programs had already printed is still recorded, since it may hold an offense.
 pub fn Relay.abandon(edit self, now: Duration) {
+  claim @charges_heard() == (old self).charges_heard()
+
+  postponed = replace(edit @postponed, [])
   @events.push(:abandoned)
   @phase = :over
   @release(now)
-  @hear_postponed(now)
+  @catch_up(postponed, now)
 }
 
 fn Relay.hear_client(edit self, take input: Input, now: Duration) {
+  claim @charges_heard() == (old self).charges_heard()
+
   match take input {
     :line(line) => {
       @hear_line(:client, line, now)
@@ -183,6 +227,8 @@ fn Relay.hear_client(edit self, take input: Input, now: Duration) {
 }
 
 fn Relay.hear_server(edit self, take input: Input, now: Duration) {
+  claim @charges_heard() == (old self).charges_heard() + charges_in(:server, input)
+
   // Otherwise, which of its messages are lost would depend on how long the kill takes.
   if @is_client_dying() {
     @postponed.push(input)
@@ -198,6 +244,7 @@ fn Relay.hear_server(edit self, take input: Input, now: Duration) {
 
 fn Relay.hear_line(edit self, from: Side, line: [u8], now: Duration) {
   proved require from is :client or not @is_client_dying()
+  claim @has_recorded(from, line, old self)
 
   @last_activity = now
   match protocol.parse_line(from, line) {
@@ -272,14 +319,23 @@ fn Relay.restart_client(edit self, now: Duration) {
   proved require @is_client_dying()
   proved require @phase is :killing or @events.last() is some(:exited(:client, _))
 
+  postponed = replace(edit @postponed, [])
   @events.push(:client_restarted)
   @phase = :talking
   @last_activity = now
-  @hear_postponed(now)
+  @catch_up(postponed, now)
 }
 
-fn Relay.hear_postponed(edit self, now: Duration) {
-  for input in replace(edit @postponed, []) { @hear_server(input, now) }
+fn Relay.catch_up(edit self, postponed: [Input], now: Duration) {
+  claim @charges_heard()
+    == (old self).charges_heard() + postponed.sum(input => charges_in(:server, input))
+
+  for at, input in postponed {
+    invariant @charges_heard()
+      == (old self).charges_heard() + postponed[..at].sum(done => charges_in(:server, done))
+
+    @hear_server(input, now)
+  }
 }
 
 // The client has gone for good, so the server gets any message that was held, and then its last
