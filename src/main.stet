@@ -56,6 +56,10 @@ fn exit_code_for(grades: [Grade]) -> u8 {
 }
 
 fn main() -> u8 {
+  // A rehearsal that breaks off isn't reported as passed, and one that ends sets the exit code.
+  claim if rehearse failed _ { result != 0 }
+  claim every rehearse(_) returned code { result == code }
+
   options = cli.read<Options>("rehearse") catch e { return cli.report(e) }
 
   // A signal cancels the trial that's running, which then removes its processes and its files.

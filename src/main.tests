@@ -171,3 +171,122 @@ test "two charges fail a trial that's abandoned while the client is about to be 
     expect ran.exit_code == 1 and trials_marked("FAIL", ran.stdout) == "kill-after:s1"
   })
 }
+
+// Returns a row for each trial, with the lines that each start of a program was given.
+fn list_inputs(trial_names: Str) -> Text {
+  var rows = trial_names.words().map(name => name.pad_end(18)), trial = -1
+  for child, command in Exec.calls {
+    is_server = command.has("server")
+    if is_server { trial += 1 }
+    side = if is_server { "server" } else { "client" }
+    rows[trial].add(" {side}({Exec.stdin_of(child).lines().join(" ")})")
+  }
+
+  rows.join("\n")
+}
+
+test "each program is given exactly what its trial says" {
+  client: List<ScriptStep> = [
+    :stdout("@screen unknown\npay\n"),
+    :sleep(1s),
+    :stdout("bye\n"),
+    :sleep(1s),
+  ]
+  server: List<ScriptStep> = [:read_until("pay\n"), :stdout("ok\n"), :read_to_end]
+  with_programs(client, server, () => {
+    ran = run_command(programs)
+    expect list_inputs(trials_marked("pass", ran.stdout)) == """
+      clean              server(pay bye) client(ok)
+      clean-again        server(pay bye) client(ok)
+      kill-after:screen1 server(pay bye) client() client(ok)
+      lose:c1            server(bye) client()
+      double:c1          server(pay pay bye) client(ok)
+      delay:c1           server(bye pay) client(ok)
+      hold:c1            server(bye pay) client()
+      kill-before:c1     server(pay bye) client() client(ok)
+      kill-after:c1      server(pay pay bye) client() client(ok)
+      lose:s1            server(pay bye) client()
+      double:s1          server(pay bye) client(ok ok)
+      delay:s1           server(pay bye) client()
+      hold:s1            server(pay bye) client()
+      kill-before:s1     server(pay pay bye) client() client()
+      kill-after:s1      server(pay pay bye) client(ok) client()
+      lose:c2            server(pay) client(ok)
+      double:c2          server(pay bye bye) client(ok)
+      delay:c2           server(pay bye) client(ok)
+      hold:c2            server(pay bye) client(ok)
+      kill-before:c2     server(pay pay bye) client(ok) client()
+      kill-after:c2      server(pay bye pay bye) client(ok) client()
+      """
+  })
+}
+
+test "standard error is shown, and is neither a message nor a report" {
+  client = [ScriptStep.stderr("pay\n@screen paid\n"), :sleep(1s)] + modest_client
+  with_programs(client, [:read_to_end, :stderr("@charge\n@charge")], () => {
+    expect run_command("{programs} -v").stdout.starts_with("""
+      pass  clean              0 charges, shows unknown
+               (client logs: pay)
+               (client logs: @screen paid)
+          c1   client -> server: pay
+               SCREEN unknown
+               the client exits
+               the server's input is closed
+               (server logs: @charge)
+               (server logs: @charge)
+               the server exits
+      """)
+  })
+}
+
+test "a server's last charge counts, even with no line break" {
+  with_programs(modest_client, [:read_to_end, :stdout("@charge\n@charge")], () => {
+    ran = run_command(programs)
+    expect ran.exit_code == 1 and ran.stdout.starts_with("FAIL  clean              2 charges")
+  })
+}
+
+test "a killed client's unfinished line isn't joined to its next start's" {
+  client: List<ScriptStep> = [:stdout("@screen unknown\npa"), :sleep(1s), :stdout("y\n")]
+  with_programs(client, plain_server, () => {
+    ran = run_command("{programs} -v")
+    expect ran.exit_code == 0
+    expect ran.stdout.contains("""
+               the client is KILLED
+          c1   client -> server: pa  [DIES WITH THE CLIENT]
+               the client is started again
+               SCREEN unknown
+          c2   client -> server: pay
+      """)
+  })
+}
+
+test "a trial isn't passed if its server exits badly" {
+  with_programs(modest_client, [], () => {
+    Exec.register("/bin/sh", Script { steps: [:read_to_end], code: 3 }, ["server"])
+    ran = run_command(programs)
+    expect ran.exit_code == 2 and ran.stdout.contains("the server exits with code 3")
+    expect ran.stdout.ends_with("1 trial: 0 passed, 0 failed, 1 inconclusive\n")
+  })
+}
+
+test "a rehearsal isn't passed if the rig can't run a program" {
+  with_programs(modest_client, plain_server, () => {
+    Exec.register("/bin/sh", Script { runnable: false }, [each("client", "server")])
+    ran = run_command(programs)
+    expect ran.exit_code == 2 and ran.stdout == "" and ran.stderr.contains("can't run the")
+  })
+}
+
+test "the client gets all the time that the options give it, and no more" {
+  (options, pause, pauses) =
+    each(("", 5s, 1), ("--patience 2s", 2s, 1), ("", 4s, 15), ("--limit 8s", 4s, 2))
+  is_late = each(false, true)
+  var client: List<ScriptStep> = [:stdout("pay\n")]
+  for _ in 1..pauses { client.extend([:sleep(pause), :stdout("@screen unknown\n")]) }
+  client.extend([:sleep(pause + if is_late { 200ms } else { -200ms }), :stdout("@screen paid\n")])
+  with_programs(client, plain_server, () => {
+    clean = run_command("{programs} {options}").stdout.lines()[0]
+    expect clean.ends_with(if is_late { "client cut off" } else { "shows paid" })
+  })
+}

@@ -35,6 +35,9 @@ pub fn run(setup: Setup, fault: Fault?) -> List<Event> {
   claim before Children<Side>.add(stop: stop) { stop.signal is :kill and stop.grace == 0s }
   claim before exec.start(_, options) { options.group == :tree(0s) }
 
+  // A trial that breaks off waits for its processes to go.
+  claim after Trial.play(_) failed _ { Children.stop_all called }
+
   io.with_temp_folder(folder => {
     var trial = Trial {
       setup,
@@ -137,6 +140,7 @@ fn exit_of(side: Side, result: exec.RunResult) -> Exit {
     (:exited(code), _) | (:canceled, some(:exited(code))) => :code(code)
     (:killed(signal), _) | (:canceled, some(:killed(signal))) => :signal(signal)
     (:failed(cause), _) => fail error.other("can't run the {side.name}: {cause}")
+    (:not_runnable, _) => fail error.other("can't run the {side.name}: /bin/sh can't be started")
     (:needs_terminal, _) => fail error.other("the {side.name} tried to use the terminal")
     (status, _) => fail error.other("lost track of the {side.name}: {status}")
   }

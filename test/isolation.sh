@@ -33,6 +33,10 @@ expect_count client.starts fresh 15
 expect_count client.starts used 5
 expect_clean
 
+expect_exit 2 "$PROGRAM" --client 'sh messy.sh client; yes' --server "$server"
+expect_text 'the trial is abandoned'
+expect_clean
+
 # Sends the rig a signal in the middle of a trial, and checks the code that it ends with.
 interrupt() {
   rm -f ready

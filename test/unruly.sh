@@ -14,6 +14,11 @@ expect_exit 2 "$PROGRAM" --client "$stubborn" --server "$stubborn" --limit 1s --
 expect_text 'the client is stopped, as its time is up'
 expect_text 'the server is stopped, as its time is up'
 
+# A server that dies on its way out may have had a charge to report.
+expect_exit 2 "$PROGRAM" --client 'echo pay; echo @screen unknown' \
+  --server 'cat > /dev/null; kill -KILL $$'
+expect_text 'the server dies of signal 9'
+
 # This is much more than a pipe holds, and the server starts late. It charges only for an exact
 # copy, so only the trial that loses the message makes the client a liar.
 { printf 'pay '; head -c 900000 /dev/urandom | tr -d '\n'; printf '\r\n'; } > message
