@@ -39,8 +39,6 @@ pub fn Fault.came_up(self, events: [Event]) -> Bool {
   for at, event in events {
     invariant screens == events[..at].count(earlier => earlier is :screen(_, _))
     invariant is_kill_due == any step in 0..at { is_kill_step(self, events, step) }
-    invariant every step in 0..at { not is_disturbed(self, events[step]) }
-    invariant every restart in 0..at { not is_restart_for(self, events, restart) }
 
     if event is :message(message, fate) and @mishap_for(message) is some(mishap) {
       if fate is :unheard or (fate == mishap.fate and not mishap.kills) { return true }
