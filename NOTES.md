@@ -13,6 +13,9 @@
 - **Can a trial hold several payments, or a refund?** No. A trial is one payment, so any two charges
   fail it, whatever ids they carry. Matching by id would miss the client that makes up a new id when
   it restarts.
+- **Should a trial pass if its message finds that the other side has gone?** It can here, although
+  nothing was disturbed, and its line in the report says "unheard". Otherwise a server that says
+  goodbye after the client has exited could never pass a rehearsal.
 
 ## Rules that must always hold
 1. If the customer is charged twice, the trial fails.
@@ -40,7 +43,10 @@
 - A kill at a client's message or screen is sent as soon as the rig reads that line, so the client
   may get a little further. Its later messages die with it, and its later screens count.
 - A kill at a server's message comes after 100 ms, or at the client's next line if that's sooner.
+  A client that exits by itself in that time is started again as if it had been killed.
 - What the server sends during a kill goes to the restarted client.
+- A trial that's abandoned for printing too much is still judged on every whole line that was read.
+  A message that hadn't been passed on by then is recorded as unheard.
 - A kill takes all of the client's descendants. When either program exits, so do those it left behind.
 - Each program's `$TMPDIR` is its `$STATE_DIR`.
 - Messages are relayed byte for byte, and a last line with no line break is given one. In the report,
