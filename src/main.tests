@@ -290,3 +290,18 @@ test "the client gets all the time that the options give it, and no more" {
     expect clean.ends_with(if is_late { "client cut off" } else { "shows paid" })
   })
 }
+
+test "a held request stays held while the client keeps asking about it" {
+  ask: List<ScriptStep> = [:sleep(3s), :stdout("status\n")]
+  client = [ScriptStep.stdout("pay\n")] + ask + ask + [:sleep(3s), :stdout("@screen failed\n")]
+  with_programs(client, [:read_until("pay\n"), :stdout("@charge\n"), :read_to_end], () => {
+    expect run_command(programs).stdout.contains("""
+          c1   client -> server: pay  [HELD BACK]
+          c2   client -> server: status
+          c3   client -> server: status
+               SCREEN failed
+               the client exits
+          c1   client -> server: pay  [ARRIVES LATE]
+      """)
+  })
+}
