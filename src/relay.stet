@@ -122,6 +122,10 @@ spec fn Relay.has_recorded(self, from: Side, line: [u8], before: Relay) -> Bool 
     )
 }
 
+spec fn Relay.is_lively(self, now: Duration) -> Bool {
+  @phase is :talking and now < @last_activity + @timing.patience and now < @timing.limit
+}
+
 spec fn Relay.messages_from(self, side: Side) -> Int {
   if side is :client { @client_messages } else { @server_messages }
 }
@@ -183,6 +187,11 @@ pub fn Relay.tick(edit self, now: Duration) {
   // A kill that's due is made.
   claim if old @phase is :about_to_kill(due) and now >= due {
     @events == old @events + [:client_killed]
+  }
+
+  // The rig doesn't break into a conversation that's still going on, except to end a delay.
+  claim if (old self).is_lively(now) and @fault is not some(:message(:delay, _, _)) {
+    @events == old @events
   }
 
   deadline = @deadline() else return

@@ -152,6 +152,23 @@ test "a client that keeps waiting gets the held message, and time to act on it" 
   expect relay.deadline() == 11s
 }
 
+type ShortPause = Duration where 0s <= it < timing.patience
+
+test "a hold lasts for as long as either side keeps talking" (
+  from: Side,
+  lines: List<(ShortPause, Side)>,
+) {
+  var relay = relay_with(:hold, from, 1), now = 0s
+  relay.say(from, "hello")
+  for (pause, side) in lines {
+    now += pause
+    relay.tick(now)
+    relay.say(side, "any news?", now)
+  }
+
+  expect relay.events.all(event => event is not :message(_, :released))
+}
+
 fn Relay.client_dies(edit self, now: Duration = 0s) { @hear(:client, :exited(:signal(9)), now) }
 
 test "a request may die with the client, but a screen that it showed while dying counts" {
