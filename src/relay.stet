@@ -9,7 +9,7 @@ import ./record_rules {
 }
 
 pub data Timing {
-  // The longest silence to sit through, and the longest that a message is held back.
+  // The longest silence to sit through, and the longest that a message is delayed.
   patience: Duration,
   // The longest that the client may go on talking.
   limit: Duration,
@@ -32,7 +32,7 @@ type Phase =
   | stopping_server
   | over
 
-data Held { message: Message, until: Duration }
+data Held { message: Message, since: Duration }
 
 pub type Relay {
   timing: Timing,
@@ -175,9 +175,19 @@ pub fn Relay.hear(edit self, from: Side, take input: Input, now: Duration) {
 // Returns when `tick` next has something to do, or none if only an exit is awaited.
 pub fn Relay.deadline(self) -> Duration? {
   match @phase {
-    :talking => min(@held?.until else (@last_activity + @timing.patience), @timing.limit)
+    :talking => min(@waiting_since() + @timing.patience, @timing.limit)
     :about_to_kill(time) | :finishing(time) => time
     :killing | :stopping_client | :stopping_server | :over => none
+  }
+}
+
+// A delay ends on time, but a hold outlasts any talk. Only a silence shows that the client won't
+// finish without the message.
+fn Relay.waiting_since(self) -> Duration {
+  if @held is some(held) and @fault is some(:message(:delay, _, _)) {
+    held.since
+  } else {
+    @last_activity
   }
 }
 
@@ -287,7 +297,7 @@ fn Relay.pass_on(edit self, from: Side, take text: List<u8>, now: Duration) {
   if mishap?.kills == true and fate is not :unheard and @phase is :talking {
     @phase = :about_to_kill(now + reaction_time)
   } else if fate is :held {
-    @held = Held { message, until: now + @timing.patience }
+    @held = Held { message, since: now }
   } else if @fault is some(:message(:delay, sender, _)) and sender == from {
     @release(now)
   }

@@ -143,13 +143,14 @@ test "a held reply can't reach a client that has gone" {
 }
 
 test "a client that keeps waiting gets the held message, and time to act on it" {
-  var relay = relay_with(each(Mishap.delay, Mishap.hold), :server, 1)
+  (mishap, due) = each((Mishap.delay, 6s), (Mishap.hold, 8s))
+  var relay = relay_with(mishap, :server, 1)
   relay.say(:server, "ok", 1s)
   relay.say(:client, "@screen unknown", 3s)
-  expect relay.deadline() == 6s
-  relay.tick(6s)
+  expect relay.deadline() == due
+  relay.tick(due)
   expect relay.events.last() is some(:message(_, :released))
-  expect relay.deadline() == 11s
+  expect relay.deadline() == due + 5s
 }
 
 type ShortPause = Duration where 0s <= it < timing.patience
