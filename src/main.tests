@@ -305,3 +305,22 @@ test "a held request stays held while the client keeps asking about it" {
       """)
   })
 }
+
+test "a client isn't blamed for a report that its kill cuts short" {
+  client: List<ScriptStep> = [
+    :stdout("@screen unknown\npay\n@screen "),
+    :sleep(1s),
+    :stdout("unknown\n"),
+  ]
+  with_programs(client, plain_server, () => {
+    expect trials_marked("????", run_command(programs).stdout) == ""
+  })
+}
+
+test "the server isn't sent half of a message when the client is cut off" {
+  client: List<ScriptStep> = [:stdout("@screen unknown\npay\ntip 10"), :sleep(1m), :stdout("00\n")]
+  with_programs(client, plain_server, () => {
+    _ = run_command(programs)
+    expect Exec.stdin_of(0) == "pay\n"
+  })
+}
