@@ -324,3 +324,34 @@ test "the server isn't sent half of a message when the client is cut off" {
     expect Exec.stdin_of(0) == "pay\n"
   })
 }
+
+// The client is partway through this line at each of its kills and cut-offs.
+test "wherever a line is cut short, nobody is blamed and the server only gets whole lines" {
+  line = each("@screen unknown Wait", "tip 1000", "@@tip")
+  cut = each(1..line.size)
+  client: List<ScriptStep> = [
+    :stdout("@screen unknown\npay\n{line[..cut]}"),
+    :read_until("ok\n"),
+    :sleep(1s),
+    :stdout("{line[cut..]}\n"),
+  ]
+  with_programs(client, plain_server, () => {
+    expect run_command(programs).exit_code == 0
+    for child, command in Exec.calls {
+      if command.has("server") {
+        expect Exec.stdin_of(child).lines().all(given => given is "pay" | "tip 1000" | "@tip")
+      }
+    }
+  })
+}
+
+test "a success or a charge counts even if its program is stopped before the line break" {
+  (client_ending, server_ending, summary) = each(
+    ("@screen paid", "", "0 charges, shows paid"),
+    ("", "@charge\n@charge 5", "2 charges, shows unknown"),
+  )
+  client: List<ScriptStep> = [:stdout("@screen unknown\npay\n{client_ending}"), :sleep(1h)]
+  with_programs(client, [:stdout(server_ending), :sleep(1h)], () => {
+    expect run_command(programs).stdout.starts_with("FAIL  clean              {summary}")
+  })
+}
