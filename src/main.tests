@@ -253,10 +253,10 @@ test "a killed client's unfinished line isn't joined to its next start's" {
     expect ran.exit_code == 0
     expect ran.stdout.contains("""
                the client is KILLED
-          c1   client -> server: pa  [DIES WITH THE CLIENT]
+               the client's line is cut short: pa
                the client is started again
                SCREEN unknown
-          c2   client -> server: pay
+          c1   client -> server: pay
       """)
   })
 }

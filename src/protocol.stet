@@ -42,6 +42,12 @@ pub fn parse_line(from: Side, line: [u8]) -> Line {
   }
 }
 
+// Whether the start of a line already says what was shown or charged, so that only its words could
+// be missing.
+pub fn is_report(from: Side, start: [u8]) -> Bool {
+  parse_line(from, start) is :screen(_, _) | :charge(_)
+}
+
 fn parse_screen(text: [u8]) -> Line? {
   (name, words) = first_word(text)
   :screen(try Outcome.from_name(try name.utf8()), copy words)

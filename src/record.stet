@@ -39,6 +39,7 @@ pub type Event =
   | charge(words: List<u8>)
   | unreadable(Side, line: List<u8>)
   | log(Side, line: List<u8>)
+  | cut_short(Side, start: List<u8>)  // The program died partway through a line.
   | client_killed
   | client_restarted
   | server_input_closed

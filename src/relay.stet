@@ -20,7 +20,7 @@ pub data Timing {
 const reaction_time = 100ms
 
 // Something that a program did.
-pub type Input = line(List<u8>) | log(List<u8>) | exited(Exit)
+pub type Input = line(List<u8>) | log(List<u8>) | cut_short(List<u8>) | exited(Exit)
 
 // All times are measured from the start of the trial.
 type Phase =
@@ -238,6 +238,7 @@ fn Relay.hear_client(edit self, take input: Input, now: Duration) {
       if @phase is :about_to_kill(_) { @kill_client() }
     }
     :log(line) => @events.push(:log(:client, line))
+    :cut_short(start) => @events.push(:cut_short(:client, start))
     :exited(exit) => {
       if @phase is not :killing | :stopping_client { @events.push(:exited(:client, exit)) }
       if @is_client_dying() { @restart_client(now) } else { @finish(now) }
@@ -257,6 +258,7 @@ fn Relay.hear_server(edit self, take input: Input, now: Duration) {
   match take input {
     :line(line) => @hear_line(:server, line, now)
     :log(line) => @events.push(:log(:server, line))
+    :cut_short(start) => @events.push(:cut_short(:server, start))
     :exited(exit) => @end_server(exit)
   }
 }

@@ -94,6 +94,7 @@ fn describe_event(event: Event) -> Text {
     :charge(words) => "CHARGE{detail(words)}"
     :unreadable(side, line) => "the {side}'s report makes no sense: {printable(line)}"
     :log(side, line) => "({side} logs: {printable(line)})"
+    :cut_short(side, start) => "the {side}'s line is cut short: {printable(start)}"
     :client_killed => "the client is KILLED"
     :client_restarted => "the client is started again"
     :abandoned => "the trial is abandoned"

@@ -32,6 +32,7 @@ test "nothing that a program prints can steer the terminal" {
     :charge(text),
     :unreadable(:client, text),
     :log(:server, text),
+    :cut_short(:client, text),
   )
   expect transcript([event]).contains("a\u{fffd}\u{fffd}\u{fffd}")
 }

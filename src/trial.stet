@@ -7,6 +7,7 @@ import io
 import system
 import tasks
 import ./fault { Fault }
+import ./protocol
 import ./record { Event, Exit, Side }
 import ./relay { Relay, Timing }
 
@@ -109,16 +110,23 @@ fn Trial.handle(edit self, news: children.Event<Side>) {
     :output(side, bytes) => @read_lines(side, :output, bytes)
     :error(side, bytes) => @read_lines(side, :error, bytes)
     :writable(_) => {}
-    :exited(side, result) => {
-      for stream in children.Stream.all {
-        if @partial_lines.swap_remove((side, stream)) is some(line) and not line.is_empty() {
-          @hear_line(side, stream, line)
-        }
-      }
+    :exited(side, result) => @hear_exit(side, exit_of(side, result))
+  }
+}
 
-      @relay.hear(side, :exited(exit_of(side, result)), @elapsed())
+// A program that exits has finished its last line, but one that's killed may have had more to say.
+fn Trial.hear_exit(edit self, side: Side, exit: Exit) {
+  for stream in children.Stream.all {
+    line = @partial_lines.swap_remove((side, stream)) else []
+    if line.is_empty() { continue }
+    if stream is :output and exit is :signal(_) and not protocol.is_report(side, line) {
+      @relay.hear(side, :cut_short(line), @elapsed())
+    } else {
+      @hear_line(side, stream, line)
     }
   }
+
+  @relay.hear(side, :exited(exit), @elapsed())
 }
 
 fn Trial.read_lines(edit self, side: Side, stream: children.Stream, bytes: [u8]) {
@@ -161,7 +169,8 @@ fn Trial.carry_out_events(edit self) {
       :server_input_closed => @processes.close(:server)
       :abandoned => @processes.stop_all()
       :stopped(side, _) => @processes.stop(side)
-      :screen(_, _) | :charge(_) | :unreadable(_, _) | :log(_, _) | :exited(_, _) => {}
+      :screen(_, _) | :charge(_) | :unreadable(_, _) => {}
+      :log(_, _) | :cut_short(_, _) | :exited(_, _) => {}
     }
   }
 }
