@@ -224,6 +224,18 @@ test "a client that exits just before its kill is still started again" {
     """
 }
 
+test "a client that finishes before its kill arrives is recorded as having exited" {
+  var relay = relay_with(:kill_after, :client, 1)
+  relay.say(:client, "pay")
+  relay.quit(:client)
+  expect relay.story() == """
+    c1 client -> server: pay
+    the client is KILLED
+    the client exits
+    the client is started again
+    """
+}
+
 test "the client isn't killed at a message that nobody is left to hear" {
   var relay = relay_with(each(Mishap.kill_before, Mishap.kill_after), :client, 1)
   relay.quit(:server)

@@ -36,3 +36,11 @@ test "nothing that a program prints can steer the terminal" {
   )
   expect transcript([event]).contains("a\u{fffd}\u{fffd}\u{fffd}")
 }
+
+test "a trial's row says whether its kill came too late" {
+  exit: Event = :exited(:client, :code(0))
+  first_start: List<Event> = each([:client_killed], [:client_killed, exit], [exit])
+  remark = if first_start.has(exit) { "; kill came too late" } else { "" }
+  expect summarize(first_start + [:client_restarted, exit])
+    == "0 charges, shows nothing{remark}; client restarted"
+}
