@@ -19,6 +19,8 @@ pub data Timing {
 // never have read them, and a kill after a reply would be the same as a kill before it.
 const reaction_time = 100ms
 
+const sigkill = 9
+
 // Something that a program did.
 pub type Input = line(List<u8>) | log(List<u8>) | cut_short(List<u8>) | exited(Exit)
 
@@ -161,6 +163,11 @@ pub fn Relay.hear(edit self, from: Side, take input: Input, now: Duration) {
   // A line is the next thing in the record, unless it has to wait for a kill.
   claim if input is :line(line) and (from is :client or not (old self).is_client_dying()) {
     @has_recorded(from, line, old self)
+  }
+
+  // So is the client's exit, unless it's the rig's SIGKILL that could have caused it.
+  claim if from is :client and input is :exited(exit) and exit != :signal(sigkill) {
+    @events.get(old @events.size) is some(:exited(:client, recorded)) and recorded == exit
   }
 
   // A kill never waits past a line of the client's, and isn't put off by anything else.
