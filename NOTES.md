@@ -43,7 +43,8 @@
 - A kill at a client's message or screen is sent as soon as the rig reads that line, so the client
   may get a little further. Its later messages die with it, and its later screens count.
 - A kill at a server's message comes after 100 ms, or at the client's next line if that's sooner.
-  A client that exits by itself in that time is started again as if it had been killed.
+- A client that exits by itself before its kill arrives is started again all the same, and its line in
+  the report says "kill came too late".
 - What the server sends during a kill goes to the restarted client.
 - A trial that's abandoned for printing too much is still judged on every whole line that was read.
   A message that hadn't been passed on by then is recorded as unheard.

@@ -247,7 +247,9 @@ fn Relay.hear_client(edit self, take input: Input, now: Duration) {
     :log(line) => @events.push(:log(:client, line))
     :cut_short(start) => @events.push(:cut_short(:client, start))
     :exited(exit) => {
-      if @phase is not :killing | :stopping_client { @events.push(:exited(:client, exit)) }
+      // A quick client can finish before its SIGKILL arrives.
+      was_killed = @phase is :killing | :stopping_client and exit == :signal(sigkill)
+      if not was_killed { @events.push(:exited(:client, exit)) }
       if @is_client_dying() { @restart_client(now) } else { @finish(now) }
     }
   }

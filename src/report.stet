@@ -34,10 +34,11 @@ fn summarize(events: [Event]) -> Text {
   charges = verdict.count_charges(events).with_noun("charge", "charges")
   shown = verdict.last_screen(events)?.name else "nothing"
   var text = "{charges}, shows {shown}"
-  for event in events {
+  for at, event in events {
     if event is :message(message, fate) and fate is not :delivered {
       text.add("; {message_name(message)} {fate_words(fate)}")
     } else if event is :client_restarted {
+      if events.get(at - 1) is some(:exited(:client, _)) { text.add("; kill came too late") }
       text.add("; client restarted")
     } else if event is :stopped(:client, _) {
       text.add("; client cut off")

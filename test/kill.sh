@@ -27,3 +27,4 @@ expect_text '15 trials: 15 passed'
 expect_text 'The client was cut off in 10 trials.'
 expect_count out 'the client is KILLED' 5
 expect_count out 'SCREEN unknown: restarted' 5
+expect_count out 'kill came too late' 0
