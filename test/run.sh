@@ -20,3 +20,9 @@ expect_text 'charged more than once'
 
 expect_exit 2 "$PROGRAM" --client ./missing --server examples/server.sh
 expect_text 'the client exits with code 127'
+
+# A client may change its folder, even if the rig's TMPDIR is a relative path.
+mkdir scratch
+expect_exit 0 env TMPDIR=scratch "$PROGRAM" --client 'cd examples && ./careful-client.sh' \
+  --server examples/server.sh
+expect_text '15 trials: 15 passed'
