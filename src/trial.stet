@@ -16,7 +16,8 @@ pub data Setup { client: Text, server: Text, timing: Timing, max_output_bytes: I
 
 type Trial {
   setup: read Setup,
-  folder: Path,
+  // An absolute path, since a program may change its working folder.
+  folder: Text,
   relay: Relay,
   processes: Children<Side>,
   started: MonotonicTime,
@@ -40,9 +41,10 @@ pub fn run(setup: Setup, fault: Fault?) -> List<Event> {
   claim after Trial.play(_) failed _ { Children.stop_all called }
 
   io.with_temp_folder(folder => {
+    for side in Side.all { io.make_folders("{folder}/{side.name}", durable: false) }
     var trial = Trial {
       setup,
-      folder,
+      folder: io.real_path(folder),
       relay: Relay.new(setup.timing, fault),
       processes: Children<Side>.new(system.no_limit),
       started: Clock.monotonic(),
@@ -59,7 +61,6 @@ pub fn run(setup: Setup, fault: Fault?) -> List<Event> {
 }
 
 fn Trial.play(edit self) {
-  for side in Side.all { io.make_folders(@state_folder(side), durable: false) }
   @start(:server)
   @start(:client)
   while not @relay.is_over() {
@@ -75,15 +76,8 @@ fn Trial.play(edit self) {
 
 fn Trial.elapsed(self) -> Duration { Clock.monotonic() - @started }
 
-fn Trial.state_folder(self, side: Side) -> Path {
-  match side {
-    :client => "{@folder}/client"
-    :server => "{@folder}/server"
-  }
-}
-
 fn Trial.start(edit self, side: Side) {
-  state = exec.path_argument(@state_folder(side))
+  state = "{@folder}/{side.name}"
   options = exec.Start {
     input: :pipe,
     output: :pipe,
