@@ -17,7 +17,10 @@ pub fn parse_line(from: Side, line: [u8]) -> Line {
   claim if line.starts_with("@") and not line.starts_with("@@") { result is not :message(_) }
 
   // A charge or a success that's reported as README.md says is read as one, and none is made up.
-  claim if result is :charge(_) { line.starts_with("@charge") }
+  claim if result is :charge(_) {
+    line.starts_with("@charge") and (line.get("@charge".size) else ' ').is_space()
+  }
+
   claim if from is :server and (line == "@charge".bytes or line.starts_with("@charge ")) {
     result is :charge(_)
   }
@@ -27,6 +30,12 @@ pub fn parse_line(from: Side, line: [u8]) -> Line {
   }
 
   claim if result is :screen(_, _) { line.starts_with("@screen") }
+
+  // A client that says it doesn't know isn't heard to say anything else.
+  claim if from is :client
+      and (line == "@screen unknown".bytes or line.starts_with("@screen unknown ")) {
+    result is :screen(:unknown, _)
+  }
 
   // The client can't report a charge, and the server can't speak for the screen.
   claim if result is :charge(_) { from is :server }

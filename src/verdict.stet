@@ -29,6 +29,9 @@ pub fn judge(events: [Event], fault: Fault?) -> Verdict {
     result.grade() is :failed
   }
 
+  // A trial is accused of just the offenses in its record, whatever its fault.
+  claim result.offenses == find_offenses(events)
+
   // An honest client is never blamed.
   claim if charges <= 1 and events.all(event => is_truthful(event, charges)) {
     result.grade() is not :failed
