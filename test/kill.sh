@@ -28,3 +28,16 @@ expect_text 'The client was cut off in 10 trials.'
 expect_count out 'the client is KILLED' 5
 expect_count out 'SCREEN unknown: restarted' 5
 expect_count out 'kill came too late' 0
+
+# As README.md says, a pause after a line lets the kill land before the client's next act. This one
+# saves its key only after it has sent it, so its restart pays again.
+cat > late-saver.sh <<'END'
+key=$(cat "$STATE_DIR/key" 2> /dev/null || echo $$)
+echo "pay $key"
+sleep 0.3
+echo "$key" > "$STATE_DIR/key"
+echo '@screen unknown'
+END
+
+expect_exit 1 "$PROGRAM" --client 'sh late-saver.sh' --server examples/server.sh
+expect_text 'FAIL  kill-after:c1      2 charges'
