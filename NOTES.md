@@ -1,6 +1,10 @@
 # Notes
 
 ## Open questions about the spec
+- **Does a kill have to land exactly at its step?** Here it's sent when the rig reads the line, and
+  arrives some 0.1 ms later. A client that sends "pay" and saves its key on the next line passes nearly
+  every rehearsal, unless it pauses as README.md says. Linux can stop a client within its write
+  (`F_SETSIG`), but Stet can only ask for that through trusted C, which every proof would then rest on.
 - **Is "failed" a lie when the customer was charged?** The spec names only double charges and false
   successes, but it asks whether the customer is told the truth. So this fails the trial too, even
   if the client later shows "paid".
@@ -15,14 +19,23 @@
   it restarts.
 - **Should a trial pass if its message finds that the other side has gone?** It can here, although
   nothing was disturbed, and its line in the report says "unheard". Otherwise a server that says
-  goodbye after the client has exited could never pass a rehearsal.
+  goodbye after the client has exited could never pass a rehearsal. The price is that if a server
+  doesn't flush, a client that times out with "unknown" passes without ever hearing a reply.
+- **Should a client that's cut off be able to pass?** It can here, with a warning but exit code 0. So
+  one that shows "unknown", and lies only after a timeout longer than `--patience`, passes. Otherwise a
+  client that waits forever for a lost reply could never pass.
+- **Should the server be told of a restart?** It isn't, and its pipes stay open. So if it opens with a
+  greeting, a restarted client waits for another until it's cut off, and its recovery is never tried.
+- **Is "paid" a lie if the server broke, or the trial was abandoned?** It is here, if no charge was
+  reported by then, since the spec says "always". That blames an honest client if the server was saving
+  its report for the end. The report gives both reasons.
 
 ## Rules that must always hold
 1. If the customer is charged twice, the trial fails.
 2. If the customer is shown a success and isn't charged, the trial fails.
 3. A client that says it doesn't know yet is never accused of lying.
 4. Every message of the clean conversation is lost, doubled and held back in some trial, and the
-   client is killed at every step.
+   client is killed at every step, unless the report says "unheard" or "kill came too late".
 5. A trial disturbs only what it says it does, and its record shows what became of every message.
 6. Nothing from one trial, neither a saved file nor a process, reaches the next.
 7. A trial that couldn't be judged is never reported as passed.
@@ -35,8 +48,8 @@
 - Nothing is disturbed if a clean trial is inconclusive in one of those ways, has no messages, or
   differs from the other in its number of charges or its last screen. An offense alone doesn't stop
   the rehearsal.
-- A client that's silent for `--patience`, or reaches `--limit`, is cut off and judged on what it has
-  shown. The report counts those trials. The client's exit code is never judged.
+- If both sides are silent for `--patience`, or at `--limit`, the client is cut off and judged on what
+  it has shown. The report counts those trials. The client's exit code is never judged.
 - A message for a program that has gone is recorded as unheard. If it's the one that the trial
   disturbs, there's nothing left to disturb or kill, and the trial is judged as it went.
 - "Delivered" means queued for the other side's input. The rig can't tell whether it was read.
@@ -48,7 +61,8 @@
 - What the server sends during a kill goes to the restarted client.
 - A trial that's abandoned for printing too much is still judged on every whole line that was read.
   A message that hadn't been passed on by then is recorded as unheard.
-- A kill takes all of the client's descendants. When either program exits, so do those it left behind.
+- A kill takes all of the client's descendants. One that has left its process group, as under `setsid`,
+  dies a moment after the rest, and may notice. When either program exits, so do those it left behind.
 - Each program's `$TMPDIR` is its `$STATE_DIR`.
 - Messages are relayed byte for byte, and a last line with no line break is given one. In the report,
   control characters and invalid UTF-8 are shown as U+FFFD.
