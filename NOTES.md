@@ -1,10 +1,6 @@
 # Notes
 
 ## Open questions about the spec
-- **Does a kill have to land exactly at its step?** Here it's sent when the rig reads the line, and
-  arrives some 0.1 ms later. A client that sends "pay" and saves its key on the next line passes nearly
-  every rehearsal, unless it pauses as README.md says. Linux can stop a client within its write
-  (`F_SETSIG`), but Stet can only ask for that through trusted C, which every proof would then rest on.
 - **Is "failed" a lie when the customer was charged?** The spec names only double charges and false
   successes, but it asks whether the customer is told the truth. So this fails the trial too, even
   if the client later shows "paid".
@@ -35,7 +31,8 @@
 2. If the customer is shown a success and isn't charged, the trial fails.
 3. A client that says it doesn't know yet is never accused of lying.
 4. Every message of the clean conversation is lost, doubled and held back in some trial, and the
-   client is killed at every step, unless the report says "unheard" or "kill came too late".
+   client is killed at every step, unless the report says "unheard" or "kill came too late". On an
+   idle machine, a kill at a client's line lands before its next act at least nine times in ten.
 5. A trial disturbs only what it says it does, and its record shows what became of every message.
 6. Nothing from one trial, neither a saved file nor a process, reaches the next.
 7. A trial that couldn't be judged is never reported as passed.
@@ -53,8 +50,10 @@
 - A message for a program that has gone is recorded as unheard. If it's the one that the trial
   disturbs, there's nothing left to disturb or kill, and the trial is judged as it went.
 - "Delivered" means queued for the other side's input. The rig can't tell whether it was read.
-- A kill at a client's message or screen is sent as soon as the rig reads that line, so the client
-  may get a little further. Its later messages die with it, and its later screens count.
+- A kill at a client's message or screen is sent as soon as the rig reads that line. If the client
+  gets a little further, its later messages die with it, and its later screens count.
+- Each kill trial runs on one of the rig's processors, chosen at random, and its client's niceness is
+  5 above the rig's, up to 19. If Linux refuses either, the rehearsal breaks off with exit code 2.
 - A kill at a server's message comes after 100 ms, or at the client's next line if that's sooner.
 - A client that exits by itself before its kill arrives is started again all the same, and its line in
   the report says "kill came too late".

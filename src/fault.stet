@@ -22,6 +22,13 @@ pub fn Fault.trial_name(self) -> Text {
   }
 }
 
+pub fn Fault.kills(self) -> Bool {
+  match self {
+    :message(mishap, _, _) => mishap.kills
+    :kill_after_screen(_) => true
+  }
+}
+
 // Returns what the fault does to this message, or none if it's meant for something else.
 pub fn Fault.mishap_for(self, message: Message) -> Mishap? {
   match self {

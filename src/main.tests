@@ -1,6 +1,7 @@
 // These tests run the real main on a simulated machine, where each program plays a fixed script.
 // The scripts in test/ use real processes.
 import exec { Script, ScriptStep }
+import unix { ProcessControl }
 import server/scenarios { run_command }
 
 with scenarios
@@ -353,5 +354,15 @@ test "a success or a charge counts even if its program is stopped before the lin
   client: List<ScriptStep> = [:stdout("@screen unknown\npay\n{client_ending}"), :sleep(1h)]
   with_programs(client, [:stdout(server_ending), :sleep(1h)], () => {
     expect run_command(programs).stdout.starts_with("FAIL  clean              {summary}")
+  })
+}
+
+test "a rehearsal isn't passed if the rig can't make its kills prompt, or can't undo that" {
+  with_programs(modest_client, plain_server, () => {
+    if each(false, true) { ProcessControl.set_affinity.answer_next(:done) }
+    ProcessControl.set_affinity.answer_next(:failed(:denied))
+    ran = run_command(programs)
+    expect ran.exit_code == 2 and ran.stderr.contains("can't choose the rig's processor")
+    expect not ran.stdout.contains("kill-")
   })
 }

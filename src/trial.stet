@@ -6,10 +6,13 @@ import exec
 import io
 import system
 import tasks
+import unix { ProcessControl }
 import ./fault { Fault }
 import ./protocol
 import ./record { Event, Exit, Side }
+import ./record_rules { is_kill }
 import ./relay { Relay, Timing }
+import ./scheduling
 
 // The two programs are lines for the shell.
 pub data Setup { client: Text, server: Text, timing: Timing, max_output_bytes: Int }
@@ -18,6 +21,8 @@ type Trial {
   setup: read Setup,
   // An absolute path, since a program may change its working folder.
   folder: Text,
+  // The client's niceness, if it isn't to have the rig's.
+  client_priority: i8?,
   relay: Relay,
   processes: Children<Side>,
   started: MonotonicTime,
@@ -40,11 +45,25 @@ pub fn run(setup: Setup, fault: Fault?) -> List<Event> {
   // A trial that breaks off waits for its processes to go.
   claim after Trial.play(_) failed _ { Children.stop_all called }
 
+  // A trial without a kill doesn't change where its programs run, or their priority.
+  claim if not is_kill(fault) { ProcessControl.set_affinity never called }
+  claim before exec.start(_, options) {
+    is_kill(fault) or (options.priority is none and options.cpus is none)
+  }
+
+  if fault?.kills() != true { return run_programs(setup, fault, none) }
+
+  // The server shares the processor too. With it elsewhere, up to one kill in four came late.
+  scheduling.on_one_processor(() => run_programs(setup, fault, scheduling.lower_priority()))
+}
+
+fn run_programs(setup: Setup, fault: Fault?, client_priority: i8?) -> List<Event> {
   io.with_temp_folder(folder => {
     for side in Side.all { io.make_folders("{folder}/{side.name}", durable: false) }
     var trial = Trial {
       setup,
       folder: io.real_path(folder),
+      client_priority,
       relay: Relay.new(setup.timing, fault),
       processes: Children<Side>.new(system.no_limit),
       started: Clock.monotonic(),
@@ -84,6 +103,7 @@ fn Trial.start(edit self, side: Side) {
     error: :pipe,
     // A tree takes all its descendants with it, even those that left its process group.
     group: :tree(0s),
+    priority: if side is :client { @client_priority } else { none },
     env: [
       exec.Variable { name: "STATE_DIR", value: state },
       exec.Variable { name: "TMPDIR", value: state },

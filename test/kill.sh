@@ -29,8 +29,8 @@ expect_count out 'the client is KILLED' 5
 expect_count out 'SCREEN unknown: restarted' 5
 expect_count out 'kill came too late' 0
 
-# As README.md says, a pause after a line lets the kill land before the client's next act. This one
-# saves its key only after it has sent it, so its restart pays again.
+# Even on a busy machine, a pause after a line lets the kill land before the client's next act. This
+# one saves its key only after it has sent it, so its restart pays again.
 cat > late-saver.sh <<'END'
 key=$(cat "$STATE_DIR/key" 2> /dev/null || echo $$)
 echo "pay $key"
