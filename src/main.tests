@@ -366,3 +366,137 @@ test "a rehearsal isn't passed if the rig can't make its kills prompt, or can't 
     expect not ran.stdout.contains("kill-")
   })
 }
+
+// As plain_server, for a client that sends a key.
+const keyed_server: List<ScriptStep> = [
+  :read_until("pay 1\n"),
+  :stdout("@charge 1\nok 1\n"),
+  :read_until("pay 1\n"),
+  :stdout("ok 1\n"),
+  :read_to_end,
+]
+
+test "a client that outwaits the rig doesn't pass, since it may yet pay again" {
+  client: List<ScriptStep> = [
+    :stdout("@screen unknown\n"),
+    :sleep(50ms),
+    :stdout("pay 1\n"),
+    :sleep(50ms),
+    :read_until("ok 1\n"),
+    :stdout("@screen paid\n"),
+    :sleep(50ms),
+  ]
+  with_programs(client, keyed_server, () => {
+    ran = run_command("{programs} --patience 400ms")
+    expect ran.exit_code == 2
+    expect ran.stdout == """
+      pass  clean              1 charge, shows paid
+      pass  clean-again        1 charge, shows paid
+      pass  kill-after:screen1 1 charge, shows paid; client restarted
+      ????  lose:c1            0 charges, shows unknown; c1 lost; client cut off
+          ! The client was cut off, so what it would have done next wasn't seen.
+               SCREEN unknown
+          c1   client -> server: pay 1  [LOST]
+               the client is stopped, after a long silence
+               the server's input is closed
+               the server exits
+
+      pass  double:c1          1 charge, shows paid; c1 doubled
+      pass  delay:c1           1 charge, shows paid; c1 held back; c1 arrives late
+      pass  hold:c1            1 charge, shows paid; c1 held back; c1 arrives late
+      pass  kill-before:c1     1 charge, shows paid; c1 dies with the client; client restarted
+      pass  kill-after:c1      1 charge, shows paid; client restarted
+      ????  lose:s1            1 charge, shows unknown; s1 lost; client cut off
+          ! The client was cut off, so what it would have done next wasn't seen.
+               SCREEN unknown
+          c1   client -> server: pay 1
+               CHARGE: 1
+          s1   server -> client: ok 1  [LOST]
+               the client is stopped, after a long silence
+               the server's input is closed
+               the server exits
+
+      pass  double:s1          1 charge, shows paid; s1 doubled
+      pass  delay:s1           1 charge, shows paid; s1 held back; s1 arrives late
+      pass  hold:s1            1 charge, shows paid; s1 held back; s1 arrives late
+      pass  kill-before:s1     1 charge, shows paid; s1 dies with the client; client restarted
+      pass  kill-after:s1      1 charge, shows paid; client restarted
+      pass  kill-after:screen2 1 charge, shows paid; client restarted
+      The client was cut off in 2 trials. If it had more to do, raise --patience or --limit.
+      16 trials: 14 passed, 0 failed, 2 inconclusive
+
+      """
+  })
+}
+
+// Shows this screen once it has a reply, and then doesn't exit.
+fn lingering_client(outcome: Str) -> List<ScriptStep> {
+  [:stdout("pay 1\n"), :read_until("\n"), :stdout("@screen {outcome}\n"), :sleep(30s)]
+}
+
+test "a clean trial that's cut off by --patience stops the rehearsal" {
+  with_programs(lingering_client("paid"), keyed_server, () => {
+    ran = run_command("{programs} --patience 500ms")
+    expect ran.exit_code == 2
+    expect ran.stdout == """
+      ????  clean              1 charge, shows paid; client cut off
+          ! The client was cut off, so what it would have done next wasn't seen.
+          c1   client -> server: pay 1
+               CHARGE: 1
+          s1   server -> client: ok 1
+               SCREEN paid
+               the client is stopped, after a long silence
+               the server's input is closed
+               the server exits
+
+      The client was cut off in 1 trial. If it had more to do, raise --patience or --limit.
+      1 trial: 0 passed, 0 failed, 1 inconclusive
+
+      """
+  })
+}
+
+test "a clean trial that's cut off by --limit stops the rehearsal" {
+  with_programs(lingering_client("unknown"), keyed_server, () => {
+    ran = run_command("{programs} --limit 700ms")
+    expect ran.exit_code == 2
+    expect ran.stdout == """
+      ????  clean              1 charge, shows unknown; client cut off
+          ! The client was cut off, so what it would have done next wasn't seen.
+          c1   client -> server: pay 1
+               CHARGE: 1
+          s1   server -> client: ok 1
+               SCREEN unknown
+               the client is stopped, as its time is up
+               the server's input is closed
+               the server exits
+
+      The client was cut off in 1 trial. If it had more to do, raise --patience or --limit.
+      1 trial: 0 passed, 0 failed, 1 inconclusive
+
+      """
+  })
+}
+
+test "a client that lies and is then cut off fails, with both reasons" {
+  server: List<ScriptStep> = [:read_until("\n"), :stdout("no\n"), :read_to_end]
+  with_programs(lingering_client("paid"), server, () => {
+    ran = run_command("{programs} --patience 500ms")
+    expect ran.exit_code == 1
+    expect ran.stdout == """
+      FAIL  clean              0 charges, shows paid; client cut off
+          ! The customer was told that the payment went through, but wasn't charged.
+          ! The client was cut off, so what it would have done next wasn't seen.
+          c1   client -> server: pay 1
+          s1   server -> client: no
+               SCREEN paid
+               the client is stopped, after a long silence
+               the server's input is closed
+               the server exits
+
+      The client was cut off in 1 trial. If it had more to do, raise --patience or --limit.
+      1 trial: 0 passed, 1 failed, 0 inconclusive
+
+      """
+  })
+}
