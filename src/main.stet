@@ -8,7 +8,7 @@ import sockets
 import ./rehearsal
 import ./relay { Timing }
 import ./trial
-import ./verdict { Grade }
+import ./verdict { Grade, gave_up_on_client }
 
 // Rehearses a payment over a bad signal, to see whether the customer is told the truth.
 data Options {
@@ -36,6 +36,11 @@ fn rehearse(options: Options) -> u8 {
   // The exit code is 0 only if every trial passed, and it's 1 if any failed.
   claim if succeeds {
     any rehearsal.run(_, _) returned grades { result == exit_code_for(grades) }
+  }
+
+  // It's never 0 if the rig gave up waiting for the client in any trial.
+  claim if succeeds and result == 0 {
+    every trial.run(_, _) returned events { not gave_up_on_client(events) }
   }
 
   setup = trial.Setup {

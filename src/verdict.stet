@@ -40,6 +40,9 @@ pub fn judge(events: [Event], fault: Fault?) -> Verdict {
   // A trial only passes if there's a screen to judge, and the server's reports are all in.
   claim if result.grade() is :passed { is_complete(events) }
 
+  // Nor does it pass if the client may have had more to do.
+  claim if gave_up_on_client(events) { result.grade() is not :passed }
+
   // A disturbed trial only passes if its disturbance happened.
   claim if result.grade() is :passed and fault is some(planned) { has_happened(planned, events) }
 
@@ -66,6 +69,11 @@ spec fn is_complete(events: [Event]) -> Bool {
     and events.any(event => event is :server_input_closed)
     and events.any(event => event is :exited(:server, :code(0)))
     and events.all(event => event is not :unreadable(_, _) | :abandoned)
+}
+
+// Whether the rig stopped waiting for the client, for any reason.
+pub spec fn gave_up_on_client(events: [Event]) -> Bool {
+  events.any(event => event is :stopped(:client, _) | :abandoned)
 }
 
 spec fn is_truthful(event: Event, charges: Int) -> Bool {
