@@ -17,9 +17,6 @@
   nothing was disturbed, and its line in the report says "unheard". Otherwise a server that says
   goodbye after the client has exited could never pass a rehearsal. The price is that if a server
   doesn't flush, a client that times out with "unknown" passes without ever hearing a reply.
-- **Should a client that's cut off be able to pass?** It can here, with a warning but exit code 0. So
-  one that shows "unknown", and lies only after a timeout longer than `--patience`, passes. Otherwise a
-  client that waits forever for a lost reply could never pass.
 - **Should the server be told of a restart?** It isn't, and its pipes stay open. So if it opens with a
   greeting, a restarted client waits for another until it's cut off, and its recovery is never tried.
 - **Is "paid" a lie if the server broke, or the trial was abandoned?** It is here, if no charge was
@@ -36,17 +33,20 @@
 5. A trial disturbs only what it says it does, and its record shows what became of every message.
 6. Nothing from one trial, neither a saved file nor a process, reaches the next.
 7. A trial that couldn't be judged is never reported as passed.
+8. A rehearsal never exits with 0 if the rig gave up waiting for the client in any trial.
+9. Being cut off never gets an honest client a `FAIL`.
 
 ## Other rules
 - A trial that has an offense fails, even if it also has a reason why it couldn't be judged.
-- A trial is inconclusive if the client shows no screen, a line that begins with `@` is unreadable,
-  the server exits early, badly or not at all, the programs print too much, or the step to be
-  disturbed never comes.
+- A trial is inconclusive if the client is cut off or shows no screen, a line that begins with `@` is
+  unreadable, the server exits early, badly or not at all, the programs print too much, or the step to
+  be disturbed never comes.
 - Nothing is disturbed if a clean trial is inconclusive in one of those ways, has no messages, or
   differs from the other in its number of charges or its last screen. An offense alone doesn't stop
   the rehearsal.
-- If both sides are silent for `--patience`, or at `--limit`, the client is cut off and judged on what
-  it has shown. The report counts those trials. The client's exit code is never judged.
+- If both sides are silent for `--patience`, or at `--limit`, the client is cut off. What it has shown
+  can still be an offense. The cut-off is the first reason after any offenses, and the report counts
+  those trials. The client's exit code is never judged.
 - A message for a program that has gone is recorded as unheard. If it's the one that the trial
   disturbs, there's nothing left to disturb or kill, and the trial is judged as it went.
 - "Delivered" means queued for the other side's input. The rig can't tell whether it was read.

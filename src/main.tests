@@ -68,13 +68,14 @@ test "a client that hopes for the best fails when its request is lost" {
   })
 }
 
-test "a client that hangs is stopped, and passes only if it has shown something" {
+test "a client that hangs is stopped, and doesn't pass even if it has shown something" {
   client: List<ScriptStep> = [:stdout("pay\n"), :read_until("ok\n"), :stdout("@screen paid\n")]
   shows_unknown = each(false, true)
   first: List<ScriptStep> = if shows_unknown { [:stdout("@screen unknown\n")] } else { [] }
   with_programs(first + client, plain_server, () => {
     ran = run_command(programs)
-    expect ran.exit_code == if shows_unknown { 0 } else { 2 }
+    expect ran.exit_code == 2 and trials_marked("????", ran.stdout) == "lose:c1 lose:s1"
+    expect ran.stdout.contains("no @screen line") == not shows_unknown
     expect ran.stdout.contains("; c1 lost; client cut off\n")
     expect ran.stdout.contains("The client was cut off in 2 trials.")
   })
@@ -337,7 +338,9 @@ test "wherever a line is cut short, nobody is blamed and the server only gets wh
     :stdout("{line[cut..]}\n"),
   ]
   with_programs(client, plain_server, () => {
-    expect run_command(programs).exit_code == 0
+    ran = run_command(programs)
+    expect ran.exit_code == 2 and trials_marked("????", ran.stdout) == "lose:c1 lose:s1"
+    expect ran.stdout.count("    ! ") == 2 and ran.stdout.count("! The client was cut off") == 2
     for child, command in Exec.calls {
       if command.has("server") {
         expect Exec.stdin_of(child).lines().all(given => given is "pay" | "tip 1000" | "@tip")
@@ -498,5 +501,17 @@ test "a client that lies and is then cut off fails, with both reasons" {
       1 trial: 0 passed, 1 failed, 0 inconclusive
 
       """
+  })
+}
+
+test "a client that's cut off in the second clean trial, or after its restart, doesn't pass" {
+  (earlier_starts, name, totals) =
+    each((1, "clean-again", "2 trials: 1 passed"), (7, "kill-before:c1", "15 trials: 14 passed"))
+  with_programs(modest_client, plain_server, () => {
+    script_next_clients(earlier_starts, modest_client)
+    script_next_clients(1, modest_client + [:sleep(1h)])
+    ran = run_command(programs)
+    expect ran.exit_code == 2 and trials_marked("????", ran.stdout) == name
+    expect ran.stdout.ends_with("{totals}, 0 failed, 1 inconclusive\n")
   })
 }

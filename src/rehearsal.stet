@@ -76,5 +76,5 @@ fn Rehearsal.announce(edit self, name: Str, events: [Event], judged: Verdict) {
 
   io.write_stdout(report.describe_trial(name, events, judged, @is_verbose))
   @grades.push(judged.grade())
-  if events.any(event => event is :stopped(:client, _)) { @cut_offs += 1 }
+  if judged.doubts.has(:client_cut_off) { @cut_offs += 1 }
 }

@@ -64,6 +64,7 @@ fn list_reasons(judged: Verdict) -> List<Text> {
 }
 
 table explain_doubt(doubt: Doubt) -> Str {
+  :client_cut_off    => "The client was cut off, so what it would have done next wasn't seen."
   :unreadable_report => "A line that begins with @ isn't the client's @screen or the server's @charge."
   :too_much_output   => "The programs printed more than --max-output allows."
   :server_broke      => "The server has to run until its input ends, and then exit with 0."

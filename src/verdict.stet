@@ -6,6 +6,7 @@ pub type Grade = passed | failed | inconclusive
 
 // A reason why finding no offense would mean nothing.
 pub type Doubt =
+  | client_cut_off
   | unreadable_report
   | too_much_output
   | server_broke
@@ -40,8 +41,10 @@ pub fn judge(events: [Event], fault: Fault?) -> Verdict {
   // A trial only passes if there's a screen to judge, and the server's reports are all in.
   claim if result.grade() is :passed { is_complete(events) }
 
-  // Nor does it pass if the client may have had more to do.
+  // Nor does it pass if the client may have had more to do. A cut-off is given as a reason, even
+  // beside an offense.
   claim if gave_up_on_client(events) { result.grade() is not :passed }
+  claim result.doubts.has(:client_cut_off) == events.any(event => event is :stopped(:client, _))
 
   // A disturbed trial only passes if its disturbance happened.
   claim if result.grade() is :passed and fault is some(planned) { has_happened(planned, events) }
@@ -52,6 +55,7 @@ pub fn judge(events: [Event], fault: Fault?) -> Verdict {
   }
 
   var doubts = List<Doubt>()
+  if events.any(event => event is :stopped(:client, _)) { doubts.push(:client_cut_off) }
   if events.any(event => event is :unreadable(_, _)) { doubts.push(:unreadable_report) }
   if events.any(event => event is :abandoned) {
     doubts.push(:too_much_output)
@@ -68,7 +72,7 @@ spec fn is_complete(events: [Event]) -> Bool {
   events.any(event => event is :screen(_, _))
     and events.any(event => event is :server_input_closed)
     and events.any(event => event is :exited(:server, :code(0)))
-    and events.all(event => event is not :unreadable(_, _) | :abandoned)
+    and events.all(event => event is not :unreadable(_, _) | :abandoned | :stopped(:client, _))
 }
 
 // Whether the rig stopped waiting for the client, for any reason.

@@ -25,9 +25,10 @@ expect_clean() {
   flock -n client.lock true && flock -n server.lock true || fail 'a process was left behind'
 }
 
-# Only the five restarted clients find anything saved.
-expect_exit 0 "$PROGRAM" --client "$client" --server "$server" --patience 2s
-expect_text '15 trials: 15 passed'
+# Only the five restarted clients find anything saved. The two that lose a message are cut off.
+expect_exit 2 "$PROGRAM" --client "$client" --server "$server" --patience 2s
+expect_text '15 trials: 13 passed, 0 failed, 2 inconclusive'
+expect_count out '^????  lose:.*client cut off$' 2
 expect_count server.starts fresh 15
 expect_count client.starts fresh 15
 expect_count client.starts used 5
