@@ -515,3 +515,51 @@ test "a client that's cut off in the second clean trial, or after its restart, d
     expect ran.stdout.ends_with("{totals}, 0 failed, 1 inconclusive\n")
   })
 }
+
+test "a client that never hears a reply doesn't pass" {
+  client: List<ScriptStep> = [:stdout("pay 1\n"), :sleep(200ms), :stdout("@screen unknown\n")]
+  with_programs(client, [:read_to_end, :stdout("@charge 1\nok 1\n")], () => {
+    ran = run_command(programs)
+    expect ran.exit_code == 2
+    expect ran.stdout == """
+      ????  clean              1 charge, shows unknown; s1 unheard
+          ! The client heard none of the server's messages. Does the server flush each line?
+          c1   client -> server: pay 1
+               SCREEN unknown
+               the client exits
+               the server's input is closed
+               CHARGE: 1
+          s1   server -> client: ok 1  [UNHEARD]
+               the server exits
+
+      1 trial: 0 passed, 0 failed, 1 inconclusive
+
+      """
+  })
+}
+
+test "a server needn't send any messages" {
+  client: List<ScriptStep> = [
+    :stdout("pay 1\n"),
+    :sleep(100ms),
+    :stdout("@screen unknown\n"),
+    :sleep(100ms),
+  ]
+  with_programs(client, [:read_until("\n"), :stdout("@charge\n"), :read_to_end], () => {
+    ran = run_command(programs)
+    expect ran.exit_code == 0
+    expect ran.stdout == """
+      pass  clean              1 charge, shows unknown
+      pass  clean-again        1 charge, shows unknown
+      pass  lose:c1            0 charges, shows unknown; c1 lost
+      pass  double:c1          1 charge, shows unknown; c1 doubled
+      pass  delay:c1           1 charge, shows unknown; c1 held back; c1 arrives late
+      pass  hold:c1            1 charge, shows unknown; c1 held back; c1 arrives late
+      pass  kill-before:c1     1 charge, shows unknown; c1 dies with the client; client restarted
+      pass  kill-after:c1      1 charge, shows unknown; client restarted
+      pass  kill-after:screen1 1 charge, shows unknown; client restarted
+      9 trials: 9 passed, 0 failed, 0 inconclusive
+
+      """
+  })
+}
