@@ -8,7 +8,7 @@ import sockets
 import ./rehearsal
 import ./relay { Timing }
 import ./trial
-import ./verdict { Grade, gave_up_on_client }
+import ./verdict { Grade, gave_up_on_client, is_server_heard }
 
 // Rehearses a payment over a bad signal, to see whether the customer is told the truth.
 data Options {
@@ -41,6 +41,11 @@ fn rehearse(options: Options) -> u8 {
   // It's never 0 if the rig gave up waiting for the client in any trial.
   claim if succeeds and result == 0 {
     every trial.run(_, _) returned events { not gave_up_on_client(events) }
+  }
+
+  // Nor is it 0 if the client heard none of the server's messages in a clean trial.
+  claim if succeeds and result == 0 {
+    every trial.run(_, planned) returned events { planned is not none or is_server_heard(events) }
   }
 
   setup = trial.Setup {

@@ -1,6 +1,6 @@
 // Judges a trial from its record, by comparing the server's charges with the client's screens.
 import ./fault { Fault, has_happened }
-import ./record { Event, Outcome }
+import ./record { Event, Message, Outcome }
 
 pub type Grade = passed | failed | inconclusive
 
@@ -95,10 +95,21 @@ pub fn judge_clean(events: [Event], earlier: [Event]?) -> Verdict {
   claim (result.grade() is :failed) == (judge(events, none).grade() is :failed)
   claim if result.grade() is :passed { judge(events, none).grade() is :passed }
 
+  // If the server had anything to say, the client was given some of it.
+  claim if result.grade() is :passed { is_server_heard(events) }
+
   var judged = judge(events, none)
   if not events.any(event => event is :message(_, _)) { judged.doubts.push(:no_messages) }
   if earlier is some(first) and not end_alike(first, events) { judged.doubts.push(:not_repeatable) }
   judged
+}
+
+// Whether the client was there for one of the server's messages, if it sent any.
+pub spec fn is_server_heard(events: [Event]) -> Bool {
+  events.all(event => event is not :message(Message { from: :server, .. }, _))
+    or events.any(
+      event => event is :message(Message { from: :server, .. }, fate) and fate != :unheard
+    )
 }
 
 fn end_alike(first: [Event], second: [Event]) -> Bool {
