@@ -13,10 +13,6 @@
 - **Can a trial hold several payments, or a refund?** No. A trial is one payment, so any two charges
   fail it, whatever ids they carry. Matching by id would miss the client that makes up a new id when
   it restarts.
-- **Should a trial pass if its message finds that the other side has gone?** It can here, although
-  nothing was disturbed, and its line in the report says "unheard". Otherwise a server that says
-  goodbye after the client has exited could never pass a rehearsal. The price is that if a server
-  doesn't flush, a client that times out with "unknown" passes without ever hearing a reply.
 - **Should the server be told of a restart?** It isn't, and its pipes stay open. So if it opens with a
   greeting, a restarted client waits for another until it's cut off, and its recovery is never tried.
 - **Is "paid" a lie if the server broke, or the trial was abandoned?** It is here, if no charge was
@@ -34,16 +30,16 @@
 6. Nothing from one trial, neither a saved file nor a process, reaches the next.
 7. A trial that couldn't be judged is never reported as passed.
 8. A rehearsal never exits with 0 if the rig gave up waiting for the client in any trial.
-9. Being cut off never gets an honest client a `FAIL`.
+9. Being cut off, or hearing nothing, never gets an honest client a `FAIL`.
 
 ## Other rules
 - A trial that has an offense fails, even if it also has a reason why it couldn't be judged.
 - A trial is inconclusive if the client is cut off or shows no screen, a line that begins with `@` is
   unreadable, the server exits early, badly or not at all, the programs print too much, or the step to
   be disturbed never comes.
-- Nothing is disturbed if a clean trial is inconclusive in one of those ways, has no messages, or
-  differs from the other in its number of charges or its last screen. An offense alone doesn't stop
-  the rehearsal.
+- Nothing is disturbed if a clean trial is inconclusive in one of those ways, has no messages, has
+  messages from the server that are all unheard, or differs from the other in its number of charges or
+  its last screen. An offense alone doesn't stop the rehearsal.
 - If both sides are silent for `--patience`, or at `--limit`, the client is cut off. What it has shown
   can still be an offense. The cut-off is the first reason after any offenses, and the report counts
   those trials. The client's exit code is never judged.

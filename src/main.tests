@@ -249,7 +249,12 @@ test "a server's last charge counts, even with no line break" {
 }
 
 test "a killed client's unfinished line isn't joined to its next start's" {
-  client: List<ScriptStep> = [:stdout("@screen unknown\npa"), :sleep(1s), :stdout("y\n")]
+  client: List<ScriptStep> = [
+    :stdout("@screen unknown\npa"),
+    :sleep(1s),
+    :stdout("y\n"),
+    :sleep(1s),
+  ]
   with_programs(client, plain_server, () => {
     ran = run_command("{programs} -v")
     expect ran.exit_code == 0
@@ -561,5 +566,21 @@ test "a server needn't send any messages" {
       9 trials: 9 passed, 0 failed, 0 inconclusive
 
       """
+  })
+}
+
+test "a server that's unheard in either clean trial stops the rehearsal, even beside an offense" {
+  heard_trials = each(0, 1)
+  (charges, exit_code) = each(("@charge\n", 2), ("@charge\n@charge\n", 1))
+  with_programs(modest_client, [:read_to_end, :stdout("{charges}ok\nbye\n")], () => {
+    for _ in 0..heard_trials {
+      Exec.register_once("/bin/sh", Script { steps: plain_server }, ["server"])
+    }
+
+    ran = run_command(programs)
+    offense = if exit_code == 1 { "    ! The customer was charged more than once.\n" } else { "" }
+    expect ran.exit_code == exit_code
+    expect ran.stdout.contains("s2 unheard\n{offense}    ! The client heard none")
+    expect ran.stdout.lines().last()?.starts_with("{heard_trials + 1} trial") == true
   })
 }

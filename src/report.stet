@@ -71,6 +71,7 @@ table explain_doubt(doubt: Doubt) -> Str {
   :nothing_shown     => "The client printed no @screen line. Do both programs flush each line?"
   :fault_missed      => "The conversation never reached the step that this trial disturbs."
   :no_messages       => "The programs sent each other nothing, so there's nothing to disturb."
+  :nothing_heard     => "The client heard none of the server's messages. Does the server flush each line?"
   :not_repeatable    => "This differs from the first clean trial. Is state kept outside $STATE_DIR?"
 }
 

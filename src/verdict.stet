@@ -13,6 +13,7 @@ pub type Doubt =
   | nothing_shown
   | fault_missed
   | no_messages
+  | nothing_heard
   | not_repeatable
 
 pub data Verdict { offenses: Offenses, doubts: List<Doubt> }
@@ -88,8 +89,8 @@ spec fn is_truthful(event: Event, charges: Int) -> Bool {
   }
 }
 
-// An undisturbed trial is the model for the others, so it also needs messages to disturb, and has
-// to end as an earlier undisturbed one did.
+// An undisturbed trial is the model for the others, so it also needs messages to disturb and a
+// server that's heard, and has to end as an earlier undisturbed one did.
 pub fn judge_clean(events: [Event], earlier: [Event]?) -> Verdict {
   claim result.offenses == find_offenses(events)
   claim (result.grade() is :failed) == (judge(events, none).grade() is :failed)
@@ -97,9 +98,11 @@ pub fn judge_clean(events: [Event], earlier: [Event]?) -> Verdict {
 
   // If the server had anything to say, the client was given some of it.
   claim if result.grade() is :passed { is_server_heard(events) }
+  claim result.doubts.has(:nothing_heard) == not is_server_heard(events)
 
   var judged = judge(events, none)
   if not events.any(event => event is :message(_, _)) { judged.doubts.push(:no_messages) }
+  if is_server_unheard(events) { judged.doubts.push(:nothing_heard) }
   if earlier is some(first) and not end_alike(first, events) { judged.doubts.push(:not_repeatable) }
   judged
 }
@@ -110,6 +113,12 @@ pub spec fn is_server_heard(events: [Event]) -> Bool {
     or events.any(
       event => event is :message(Message { from: :server, .. }, fate) and fate != :unheard
     )
+}
+
+// One unheard message may just be a goodbye, and a server needn't send any.
+fn is_server_unheard(events: [Event]) -> Bool {
+  sent = events.filter(event => event is :message(message, _) and message.from is :server)
+  not sent.is_empty() and sent.all(event => event is :message(_, :unheard))
 }
 
 fn end_alike(first: [Event], second: [Event]) -> Bool {
