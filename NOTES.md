@@ -1,23 +1,13 @@
 # Notes
 
 ## Open questions about the spec
-- **Is "failed" a lie when the customer was charged?** The spec names only double charges and false
-  successes, but it asks whether the customer is told the truth. So this fails the trial too, even
-  if the client later shows "paid".
-- **Does "I don't know yet" take back what the client showed before?** It takes back "failed", if
-  it's the client's last word, since such a client is never accused of lying. It doesn't take back
-  "paid", since a success message with no charge always fails, and it doesn't excuse two charges.
-- **Is "paid" a lie if the charge comes only afterward?** Not here. Two pipes have no common clock,
-  so screens are compared with the charges of the whole trial. A client that shows "paid" too early
-  is caught in the trial that loses its request, unless it keeps trying until it's charged.
-- **Can a trial hold several payments, or a refund?** No. A trial is one payment, so any two charges
-  fail it, whatever ids they carry. Matching by id would miss the client that makes up a new id when
-  it restarts.
-- **Should the server be told of a restart?** It isn't, and its pipes stay open. So if it opens with a
-  greeting, a restarted client waits for another until it's cut off, and its recovery is never tried.
-- **Is "paid" a lie if the server broke, or the trial was abandoned?** It is here, if no charge was
-  reported by then, since the spec says "always". That blames an honest client if the server was saving
-  its report for the end. The report gives both reasons.
+- **Is one heard message enough?** It is here, as only a clean trial with every message unheard is
+  refused. So if a server flushes its greeting but not its replies, a client can still pass without
+  hearing a reply.
+- **May a goodbye be the server's only message?** Not here. If the client has gone by then, the record
+  is the same as that of a server that doesn't flush, so the rehearsal stops.
+- **Is a client honest if it's cut off before it can take back a false screen?** Not here. One that
+  shows "failed" and is charged fails, even if it would have gone on to say "unknown".
 
 ## Rules that must always hold
 1. If the customer is charged twice, the trial fails.
@@ -33,6 +23,14 @@
 9. Being cut off, or hearing nothing, never gets an honest client a `FAIL`.
 
 ## Other rules
+- "Failed" with a charge fails the trial, even if the client later shows "paid", unless its last word
+  is "unknown". "Unknown" never takes back "paid", and doesn't excuse two charges.
+- Screens are compared with the charges of the whole trial, so a "paid" that comes before its charge
+  isn't a lie.
+- A trial is one payment, so any two charges fail it, whatever ids they carry. There are no refunds.
+- "Paid" with no reported charge fails, even if the server broke or the trial was abandoned. The report
+  gives both reasons.
+- The server isn't told of a restart, and its pipes stay open.
 - A trial that has an offense fails, even if it also has a reason why it couldn't be judged.
 - A trial is inconclusive if the client is cut off or shows no screen, a line that begins with `@` is
   unreadable, the server exits early, badly or not at all, the programs print too much, or the step to
