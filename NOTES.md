@@ -1,13 +1,10 @@
 # Notes
 
 ## Open questions about the spec
-- **Is one heard message enough?** It is here, as only a clean trial with every message unheard is
-  refused. So if a server flushes its greeting but not its replies, a client can still pass without
-  hearing a reply.
-- **May a goodbye be the server's only message?** Not here. If the client has gone by then, the record
-  is the same as that of a server that doesn't flush, so the rehearsal stops.
-- **Is a client honest if it's cut off before it can take back a false screen?** Not here. One that
-  shows "failed" and is charged fails, even if it would have gone on to say "unknown".
+- **Does a late arrival break the silence that ends a hold?** Not here, since neither side has spoken.
+  So a held message can arrive just after a delayed one, before the first has been answered.
+- **Who gets a delayed reply that's overtaken at a kill,** as in `delay:s1+kill-after:s2`? Here it's
+  let go at once, by its own rule, so both replies go to the client that's about to be killed.
 
 ## Rules that must always hold
 1. If the customer is charged twice, the trial fails.
@@ -21,6 +18,10 @@
 7. A trial that couldn't be judged is never reported as passed.
 8. A rehearsal never exits with 0 if the rig gave up waiting for the client in any trial.
 9. Being cut off, or hearing nothing, never gets an honest client a `FAIL`.
+10. A trial with two disturbances passes only if its record shows both, or their messages unheard, and
+    it disturbs nothing else.
+11. With `--faults 2` and no `--only`, exit code 0 means that every follow-up was run and passed.
+12. However often the client is killed, each charge is counted exactly once.
 
 ## Other rules
 - "Failed" with a charge fails the trial, even if the client later shows "paid", unless its last word
@@ -33,14 +34,16 @@
 - The server isn't told of a restart, and its pipes stay open.
 - A trial that has an offense fails, even if it also has a reason why it couldn't be judged.
 - A trial is inconclusive if the client is cut off or shows no screen, a line that begins with `@` is
-  unreadable, the server exits early, badly or not at all, the programs print too much, or the step to
-  be disturbed never comes.
+  unreadable, the server exits early, badly or not at all, the programs print too much, or a step to
+  be disturbed never comes, or is a line from a client that's already being killed.
 - Nothing is disturbed if a clean trial is inconclusive in one of those ways, has no messages, has
   messages from the server that are all unheard, or differs from the other in its number of charges or
   its last screen. An offense alone doesn't stop the rehearsal.
-- If both sides are silent for `--patience`, or at `--limit`, the client is cut off. What it has shown
-  can still be an offense. The cut-off is the first reason after any offenses, and the report counts
-  those trials. The client's exit code is never judged.
+- One heard message from the server is enough for a clean trial, even if it's only a greeting. A server
+  whose only message is an unheard goodbye stops the rehearsal.
+- If both sides are silent for `--patience`, or at `--limit`, the client is cut off. A false screen
+  that stands at a cut-off is an offense. The cut-off is the first reason after any offenses, and the
+  report counts those trials. The client's exit code is never judged.
 - A message for a program that has gone is recorded as unheard. If it's the one that the trial
   disturbs, there's nothing left to disturb or kill, and the trial is judged as it went.
 - "Delivered" means queued for the other side's input. The rig can't tell whether it was read.
@@ -51,7 +54,15 @@
 - A kill at a server's message comes after 100 ms, or at the client's next line if that's sooner.
 - A client that exits by itself before its kill arrives is started again all the same, and its line in
   the report says "kill came too late".
-- What the server sends during a kill goes to the restarted client.
+- What the server sends during a kill goes to the restarted client, and can be disturbed then.
+- A client is being killed from its kill's step until its restart. A delay that runs out in that time
+  ends just after the restart. The silence that ends a hold is counted afresh from a restart.
+- An exit that's followed by a restart frees no held message, even if the kill came too late.
+- A doubled message overtakes a delayed one, and a late arrival doesn't. If the sender's next message
+  is unheard, the delayed one is recorded as unheard right behind it.
+- `--only` takes a name just as the report would spell it, so `lose:c01` is refused. Its two
+  disturbances may be in either order, and a name that's given twice is run twice.
+- With `--only`, the report says that the rehearsal wasn't whole even if a clean trial stopped it.
 - A trial that's abandoned for printing too much is still judged on every whole line that was read.
   A message that hadn't been passed on by then is recorded as unheard.
 - A kill takes all of the client's descendants. One that has left its process group, as under `setsid`,
