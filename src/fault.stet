@@ -11,11 +11,13 @@ pub table Mishap | word: Str     | fate: Fate        | kills: Bool {
   kill_after     | "kill-after"  | :delivered        | true
 }
 
-// The one thing that goes wrong in a trial. Screens are numbered from 1, as messages are.
+// One thing that goes wrong in a trial. Screens are numbered from 1, as messages are.
 pub type Fault = message(Mishap, from: Side, number: Int) | kill_after_screen(number: Int)
 
-// Returns the name of the trial that has this fault, such as "lose:c1".
-pub fn Fault.trial_name(self) -> Text {
+// Returns the name of the trial that has these faults, such as "kill-before:s1+lose:c2".
+pub fn trial_name(faults: [Fault]) -> Text { faults.map(fault => fault.label()).join("+") }
+
+fn Fault.label(self) -> Text {
   match self {
     :message(mishap, from, number) => "{mishap.word}:{from.letter}{number}"
     :kill_after_screen(number) => "kill-after:screen{number}"
@@ -29,8 +31,17 @@ pub fn Fault.kills(self) -> Bool {
   }
 }
 
+// Returns what a trial's faults do to this message, or none if they leave it alone.
+pub fn find_mishap(faults: [Fault], message: Message) -> Mishap? {
+  for fault in faults {
+    if fault.mishap_for(message) is some(mishap) { return mishap }
+  }
+
+  none
+}
+
 // Returns what the fault does to this message, or none if it's meant for something else.
-pub fn Fault.mishap_for(self, message: Message) -> Mishap? {
+fn Fault.mishap_for(self, message: Message) -> Mishap? {
   match self {
     :message(mishap, from, number) if from == message.from and number == message.number => mishap
     else => none

@@ -2,7 +2,7 @@ fn message(from: Side, number: Int) -> Event {
   :message(Message { from, number, text: [] }, :delivered)
 }
 
-fn names(clean: [Event]) -> Text { plan(clean).map(fault => fault.trial_name()).join(" ") }
+fn names(clean: [Event]) -> Text { plan(clean).map(fault => trial_name([fault])).join(" ") }
 
 test "every message gets every mishap, and the client is killed after every screen" {
   screen: Event = :screen(:unknown, [])

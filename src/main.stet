@@ -45,7 +45,7 @@ fn rehearse(options: Options) -> u8 {
 
   // Nor is it 0 if the client heard none of the server's messages in a clean trial.
   claim if succeeds and result == 0 {
-    every trial.run(_, planned) returned events { planned is not none or is_server_heard(events) }
+    every trial.run(_, faults) returned events { not faults.is_empty() or is_server_heard(events) }
   }
 
   setup = trial.Setup {

@@ -3,45 +3,47 @@ import ./fault { Fault, Mishap, is_kill_step }
 import ./protocol { Line }
 import ./record { Event, Message, Side }
 
-pub spec fn is_allowed(event: Event, fault: Fault?) -> Bool {
+pub spec fn is_allowed(event: Event, faults: [Fault]) -> Bool {
   match event {
-    :message(message, :lost) => names(fault, :lose, message)
-    :message(message, :doubled) => names(fault, :double, message)
+    :message(message, :lost) => names(faults, :lose, message)
+    :message(message, :doubled) => names(faults, :double, message)
     :message(message, :held | :released) =>
-      names(fault, :delay, message) or names(fault, :hold, message)
-    :message(_, :died_with_client) | :client_killed | :client_restarted => is_kill(fault)
+      names(faults, :delay, message) or names(faults, :hold, message)
+    :message(_, :died_with_client) | :client_killed | :client_restarted => has_kill(faults)
     else => true
   }
 }
 
-spec fn names(fault: Fault?, mishap: Mishap, message: Message) -> Bool {
-  fault == :message(mishap, message.from, message.number)
+spec fn names(faults: [Fault], mishap: Mishap, message: Message) -> Bool {
+  faults.has(:message(mishap, message.from, message.number))
 }
 
-pub spec fn is_kill(fault: Fault?) -> Bool {
-  fault is some(:message(:kill_before | :kill_after, _, _) | :kill_after_screen(_))
+pub spec fn is_kill(fault: Fault) -> Bool {
+  fault is :message(:kill_before | :kill_after, _, _) | :kill_after_screen(_)
 }
 
-pub spec fn is_as_named(event: Event, fault: Fault?) -> Bool {
+pub spec fn has_kill(faults: [Fault]) -> Bool { faults.any(fault => is_kill(fault)) }
+
+pub spec fn is_as_named(event: Event, faults: [Fault]) -> Bool {
   :message(message, fate) = event else return true
-  some(:message(mishap, from, number)) = fault else return true
-  if message.from != from or message.number != number or fate is :unheard { return true }
-  match mishap {
-    :lose => fate is :lost
-    :double => fate is :doubled
-    :delay | :hold => fate is :held | :released
-    :kill_before => fate is :died_with_client
-    :kill_after => fate is :delivered
+  if Mishap.all.all(mishap => not names(faults, mishap, message)) { return true }
+  match fate {
+    :lost => names(faults, :lose, message)
+    :doubled => names(faults, :double, message)
+    :held | :released => names(faults, :delay, message) or names(faults, :hold, message)
+    :died_with_client => names(faults, :kill_before, message)
+    :delivered => names(faults, :kill_after, message)
+    :unheard => true
   }
 }
 
-// Whether the event at this position is the step at which the trial kills the client.
-pub spec fn is_step(fault: Fault?, events: [Event], at: Int) -> Bool {
-  fault is some(planned) and is_kill_step(planned, events, at)
+// Whether the event at this position is a step at which the trial kills the client.
+pub spec fn is_step(faults: [Fault], events: [Event], at: Int) -> Bool {
+  any fault in faults { is_kill_step(fault, events, at) }
 }
 
-pub spec fn has_step_before(fault: Fault?, events: [Event], end: Int) -> Bool {
-  any at in 0..end { is_step(fault, events, at) }
+pub spec fn has_step_before(faults: [Fault], events: [Event], end: Int) -> Bool {
+  any at in 0..end { is_step(faults, events, at) }
 }
 
 // Whether, before this position, the side has exited or been stopped, and not been started again.

@@ -10,7 +10,7 @@ type Rehearsal { setup: read Setup, is_verbose: Bool, grades: List<Grade> = [], 
 
 // Prints each trial as it ends, and returns all their grades.
 pub fn run(setup: Setup, is_verbose: Bool) -> List<Grade> {
-  // Each trial is judged against the fault that it was run with, and its grade is counted.
+  // Each trial is judged against the faults that it was run with, and its grade is counted.
   claim if succeeds {
     every trial.run(_, planned) returned events { is_counted(events, planned, result) }
   }
@@ -18,8 +18,8 @@ pub fn run(setup: Setup, is_verbose: Bool) -> List<Grade> {
   // A rehearsal only passes if it has run the whole plan for a clean conversation.
   claim if succeeds and result.all(grade => grade is :passed) {
     any trial.run(_, undisturbed) returned clean {
-      undisturbed is none
-        and every planned in fault.plan(clean) { trial.run(fault: planned) returned _ }
+      undisturbed.is_empty()
+        and every planned in fault.plan(clean) { trial.run(faults: [planned]) returned _ }
     }
   }
 
@@ -27,13 +27,13 @@ pub fn run(setup: Setup, is_verbose: Bool) -> List<Grade> {
   if rehearsal.learn() is some(clean) {
     faults = fault.plan(clean)
     for at, planned in faults {
-      invariant every done in faults[..at] { trial.run(fault: done) returned _ }
+      invariant every done in faults[..at] { trial.run(faults: [done]) returned _ }
       invariant every trial.run(_, tried) returned record {
         is_counted(record, tried, rehearsal.grades)
       }
 
-      events = trial.run(setup, planned)
-      rehearsal.announce(planned.trial_name(), events, verdict.judge(events, planned))
+      events = trial.run(setup, [planned])
+      rehearsal.announce(fault.trial_name([planned]), events, verdict.judge(events, [planned]))
     }
   }
 
@@ -46,7 +46,7 @@ pub fn run(setup: Setup, is_verbose: Bool) -> List<Grade> {
 }
 
 // Whether the grades show that this trial failed or couldn't be judged, if it did.
-spec fn is_counted(events: [Event], planned: Fault?, grades: [Grade]) -> Bool {
+spec fn is_counted(events: [Event], planned: [Fault], grades: [Grade]) -> Bool {
   grade = verdict.judge(events, planned).grade()
   grade is :passed or grades.has(grade)
 }
@@ -54,18 +54,18 @@ spec fn is_counted(events: [Event], planned: Fault?, grades: [Grade]) -> Bool {
 // Returns the clean conversation, or none if it's no use as a model for the other trials. It's run
 // twice, which exposes most programs that keep their state where a trial can't clear it.
 fn Rehearsal.learn(edit self) -> List<Event>? {
-  claim if succeeds and result is some(clean) { trial.run(fault: none) returned clean }
+  claim if succeeds and result is some(clean) { trial.run(faults: []) returned clean }
   claim if succeeds and result is none { @grades.any(grade => grade is not :passed) }
   claim if succeeds {
     every trial.run(_, planned) returned events { is_counted(events, planned, @grades) }
   }
 
-  first = trial.run(@setup, none)
+  first = trial.run(@setup, [])
   first_verdict = verdict.judge_clean(first, none)
   @announce("clean", first, first_verdict)
   if not first_verdict.doubts.is_empty() { return none }
 
-  second = trial.run(@setup, none)
+  second = trial.run(@setup, [])
   second_verdict = verdict.judge_clean(second, first)
   @announce("clean-again", second, second_verdict)
   if second_verdict.doubts.is_empty() { first } else { none }

@@ -1,11 +1,12 @@
 // Decides what happens in one trial. It's told what the two programs do and what time it is, and
 // answers by adding events to its record. The caller acts on those events and on nothing else, so
 // the record can't differ from what was done.
-import ./fault { Fault }
+import ./fault { Fault, find_mishap }
 import ./protocol
 import ./record { Event, Exit, Fate, Message, Side, StopReason }
 import ./record_rules {
-  has_gone_before, has_step_before, is_allowed, is_as_named, is_kill, is_record_of, is_step,
+  has_gone_before, has_kill, has_step_before, is_allowed, is_as_named, is_kill, is_record_of,
+  is_step,
 }
 
 pub data Timing {
@@ -34,11 +35,11 @@ type Phase =
   | stopping_server
   | over
 
-data Held { message: Message, since: Duration }
+data Held { message: Message, since: Duration, is_delayed: Bool }
 
 pub type Relay {
   timing: Timing,
-  fault: Fault?,
+  faults: List<Fault>,
   pub readonly events: List<Event> = [],
   phase: Phase = :talking,
   held: Held? = none,
@@ -50,30 +51,31 @@ pub type Relay {
   screens: Int = 0,
   server_has_exited: Bool = false,
 }
-  // A trial disturbs nothing but what its fault names.
-  claim every event in @events { is_allowed(event, @fault) }
-  claim if @held is some(held) { is_allowed(:message(held.message, :held), @fault) }
-  claim if @phase is :about_to_kill(_) | :killing { is_kill(@fault) }
+  // A trial disturbs nothing but what its faults name.
+  claim every event in @events { is_allowed(event, @faults) }
+  claim if @held is some(held) { is_allowed(:message(held.message, :held), @faults) }
+  claim if @phase is :about_to_kill(_) | :killing { has_kill(@faults) }
 
-  // The message that the fault names doesn't slip through.
-  claim every event in @events { is_as_named(event, @fault) }
+  // A message that a fault names doesn't slip through.
+  claim every event in @events { is_as_named(event, @faults) }
 
-  // The client is killed at most once, and started again at most once.
-  claim @events.count(event => event is :client_killed) <= 1
-  claim @events.count(event => event is :client_restarted) <= 1
-  claim if @phase is :about_to_kill(_) { @events.all(event => event is not :client_killed) }
-  claim if @phase is :about_to_kill(_) | :killing {
-    @events.all(event => event is not :client_restarted)
-  }
-  claim is_reached(@fault, @client_messages, @server_messages, @screens)
-    or (@phase is not :about_to_kill(_) | :killing
-      and @events.all(event => event is not :client_killed | :client_restarted))
+  // The client is killed at most once for each kill that's named, and started again at most once.
+  claim @events.count(event => event is :client_killed) <= @faults.count(fault => is_kill(fault))
+  claim @events.count(event => event is :client_restarted) <= @faults.count(fault => is_kill(fault))
+  claim @events.count(event => event is :client_killed)
+      + (if @phase is :about_to_kill(_) { 1 } else { 0 })
+    <= kills_reached(@faults, @client_messages, @server_messages, @screens)
+  claim @events.count(event => event is :client_restarted)
+      + (if @phase is :about_to_kill(_) | :killing { 1 } else { 0 })
+    <= kills_reached(@faults, @client_messages, @server_messages, @screens)
 
-  // Neither happens before the step that the fault names.
+  // Neither happens before a step that a fault names.
   claim every at, event in @events {
-    if event is :client_killed | :client_restarted { has_step_before(@fault, @events, at) }
+    if event is :client_killed | :client_restarted { has_step_before(@faults, @events, at) }
   }
-  claim if @phase is :about_to_kill(_) | :killing { has_step_before(@fault, @events, @events.size) }
+  claim if @phase is :about_to_kill(_) | :killing {
+    has_step_before(@faults, @events, @events.size)
+  }
   claim @screens == @events.count(event => event is :screen(_, _))
 
   // The client is only started again once it has been killed, or has just exited by itself.
@@ -86,7 +88,7 @@ pub type Relay {
 
   // Once the step has come, the client is killed, unless it has gone or the trial is abandoned.
   claim every at in 0..@events.size {
-    if is_step(@fault, @events, at) {
+    if is_step(@faults, @events, at) {
       @phase is :about_to_kill(_)
         or @events.any(event => event is :client_killed | :client_restarted | :abandoned)
         or has_gone_before(:client, @events, at)
@@ -136,23 +138,29 @@ spec fn charges_in(from: Side, input: Input) -> Int {
   if input is :line(line) and protocol.parse_line(from, line) is :charge(_) { 1 } else { 0 }
 }
 
-// Whether these counts have got as far as the fault's step, which can't then come again.
-spec fn is_reached(
-  fault: Fault?,
+// How many of the trial's kills are at a step that has come.
+spec fn kills_reached(
+  faults: [Fault],
   client_messages: Int,
   server_messages: Int,
   screens: Int,
-) -> Bool {
+) -> Int {
+  faults.count(
+    fault => is_kill(fault) and is_reached(fault, client_messages, server_messages, screens)
+  )
+}
+
+// Whether these counts have got as far as the fault's step, which can't then come again.
+spec fn is_reached(fault: Fault, client_messages: Int, server_messages: Int, screens: Int) -> Bool {
   match fault {
-    some(:message(_, :client, number)) => client_messages >= number
-    some(:message(_, :server, number)) => server_messages >= number
-    some(:kill_after_screen(number)) => screens >= number
-    none => false
+    :message(_, :client, number) => client_messages >= number
+    :message(_, :server, number) => server_messages >= number
+    :kill_after_screen(number) => screens >= number
   }
 }
 
-// With no fault, the conversation is left alone.
-pub fn Relay.new(timing: Timing, fault: Fault?) -> Relay { Relay { timing, fault } }
+// With no faults, the conversation is left alone.
+pub fn Relay.new(timing: Timing, faults: [Fault]) -> Relay { Relay { timing, faults } }
 
 pub fn Relay.is_over(self) -> Bool { @phase is :over }
 
@@ -191,11 +199,7 @@ pub fn Relay.deadline(self) -> Duration? {
 // A delay ends on time, but a hold outlasts any talk. Only a silence shows that the client won't
 // finish without the message.
 fn Relay.waiting_since(self) -> Duration {
-  if @held is some(held) and @fault is some(:message(:delay, _, _)) {
-    held.since
-  } else {
-    @last_activity
-  }
+  if @held is some(held) and held.is_delayed { held.since } else { @last_activity }
 }
 
 pub fn Relay.tick(edit self, now: Duration) {
@@ -207,7 +211,7 @@ pub fn Relay.tick(edit self, now: Duration) {
   }
 
   // The rig doesn't break into a conversation that's still going on, except to end a delay.
-  claim if (old self).is_lively(now) and @fault is not some(:message(:delay, _, _)) {
+  claim if (old self).is_lively(now) and @faults.all(fault => fault is not :message(:delay, _, _)) {
     @events == old @events
   }
 
@@ -282,7 +286,7 @@ fn Relay.hear_line(edit self, from: Side, line: [u8], now: Duration) {
     :screen(outcome, words) => {
       @events.push(:screen(outcome, words))
       @screens += 1
-      if @fault == :kill_after_screen(@screens) and @phase is :talking {
+      if @faults.has(:kill_after_screen(@screens)) and @phase is :talking {
         @phase = :about_to_kill(now)
       }
     }
@@ -302,14 +306,14 @@ fn Relay.pass_on(edit self, from: Side, take text: List<u8>, now: Duration) {
     return
   }
 
-  mishap = @fault?.mishap_for(message)
+  mishap = find_mishap(@faults, message)
   fate: Fate = if @is_listening(from.peer()) { mishap?.fate else :delivered } else { :unheard }
   @events.push(:message(message, fate))
   if mishap?.kills == true and fate is not :unheard and @phase is :talking {
     @phase = :about_to_kill(now + reaction_time)
   } else if fate is :held {
-    @held = Held { message, since: now }
-  } else if @fault is some(:message(:delay, sender, _)) and sender == from {
+    @held = Held { message, since: now, is_delayed: mishap == :delay }
+  } else if @held is some(held) and held.is_delayed and held.message.from == from {
     @release(now)
   }
 }

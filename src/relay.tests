@@ -15,7 +15,7 @@ fn Relay.story(self) -> Text {
 }
 
 test "a clean conversation is relayed, and ends when both sides have exited" {
-  var relay = Relay.new(timing, none)
+  var relay = Relay.new(timing, [])
   relay.say(:client, "pay")
   relay.say(:server, "@charge 500")
   relay.hear(:server, :log("\u{1b}[2Jbusy".bytes), 0s)
@@ -40,7 +40,7 @@ test "a clean conversation is relayed, and ends when both sides have exited" {
 }
 
 test "a silent client is stopped, and a log line doesn't count as talking" {
-  var relay = Relay.new(timing, none)
+  var relay = Relay.new(timing, [])
   relay.say(:client, "pay", 1s)
   relay.hear(:client, :log([]), 4s)
   relay.tick(5999ms)
@@ -50,7 +50,7 @@ test "a silent client is stopped, and a log line doesn't count as talking" {
 }
 
 test "a client that talks forever is stopped at the limit" {
-  var relay = Relay.new(timing, none)
+  var relay = Relay.new(timing, [])
   for second in 1..=60 {
     relay.say(:client, "status", 1s * second)
     relay.tick(1s * second)
@@ -60,7 +60,7 @@ test "a client that talks forever is stopped at the limit" {
 }
 
 test "a server that won't finish is stopped, and its last charge still counts" {
-  var relay = Relay.new(timing, none)
+  var relay = Relay.new(timing, [])
   relay.quit(:client, 1s)
   relay.tick(6s)
   relay.say(:server, "@charge", 6s)
@@ -75,7 +75,7 @@ test "a server that won't finish is stopped, and its last charge still counts" {
 }
 
 test "the client carries on if the server dies" {
-  var relay = Relay.new(timing, none)
+  var relay = Relay.new(timing, [])
   relay.hear(:server, :exited(:signal(11)), 0s)
   relay.say(:client, "pay")
   relay.say(:client, "@screen payed")
@@ -90,7 +90,7 @@ test "the client carries on if the server dies" {
 }
 
 fn relay_with(mishap: Mishap, from: Side, number: Int) -> Relay {
-  Relay.new(timing, :message(mishap, from, number))
+  Relay.new(timing, [:message(mishap, from, number)])
 }
 
 test "only the chosen message is lost or doubled, and not its retry" {
@@ -248,7 +248,7 @@ test "the client isn't killed at a message that nobody is left to hear" {
 }
 
 test "the client is killed once, after the chosen screen" {
-  var relay = Relay.new(timing, :kill_after_screen(2))
+  var relay = Relay.new(timing, [:kill_after_screen(2)])
   relay.say(:client, "@screen unknown")
   relay.say(:client, "@screen paid")
   relay.client_dies(4s)
@@ -286,6 +286,55 @@ test "a message that's held back is never heard if the trial is abandoned" {
   relay.say(from, "hello")
   relay.abandon(0s)
   expect relay.events is [:message(_, :held), :abandoned, :message(_, :unheard)]
+}
+
+test "each of two faults strikes when its step comes, whichever is named first" {
+  faults: List<Fault> = [:message(:lose, :client, 1), :message(:double, :client, 3)]
+  var relay = Relay.new(timing, each(faults, faults.reversed()))
+  for _ in 0..4 { relay.say(:client, "pay") }
+  expect relay.story() == """
+    c1 client -> server: pay [LOST]
+    c2 client -> server: pay
+    c3 client -> server: pay [DOUBLED]
+    c4 client -> server: pay
+    """
+}
+
+test "a reply that waited for one kill can cause another, and each charge is recorded once" {
+  var relay =
+    Relay.new(timing, [:message(:kill_after, :client, 1), :message(:kill_before, :server, 1)])
+  relay.say(:client, "pay")
+  for line in ["@charge 1", "ok", "@charge 2", "bye"] { relay.say(:server, line) }
+  relay.client_dies(1s)
+  relay.say(:server, "@charge 3", 1s)
+  expect relay.deadline() == 1100ms
+  relay.tick(1100ms)
+  relay.client_dies(1100ms)
+  expect relay.story() == """
+    c1 client -> server: pay
+    the client is KILLED
+    the client is started again
+    CHARGE: 1
+    s1 server -> client: ok [DIES WITH THE CLIENT]
+    the client is KILLED
+    the client is started again
+    CHARGE: 2
+    s2 server -> client: bye
+    CHARGE: 3
+    """
+}
+
+test "all of the client's starts share one limit" {
+  var relay =
+    Relay.new(Timing { ..timing, limit: 10s }, [:kill_after_screen(1), :kill_after_screen(2)])
+  for now in [4s, 8s] {
+    relay.say(:client, "@screen unknown", now)
+    relay.client_dies(now)
+  }
+
+  expect relay.events.count(event => event is :client_restarted) == 2
+  relay.tick(10s)
+  expect relay.events.last() == :stopped(:client, :out_of_time)
 }
 
 type Step = request | reply | screen | charge | client_exits | server_exits | short_wait | long_wait
@@ -353,7 +402,7 @@ test "whatever the two programs do, the record accounts for every line" (
     :kill_after_screen(target)
   }
 
-  var world = World { relay: Relay.new(timing, planned) }
+  var world = World { relay: Relay.new(timing, [planned]) }
   is_abandoned = each(false, true)
   ending: List<Step> = if is_abandoned { [] } else { [:client_exits, :client_exits, :server_exits] }
   for step in steps + ending {

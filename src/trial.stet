@@ -10,7 +10,7 @@ import unix { ProcessControl }
 import ./fault { Fault }
 import ./protocol
 import ./record { Event, Exit, Side }
-import ./record_rules { is_kill }
+import ./record_rules { has_kill }
 import ./relay { Relay, Timing }
 import ./scheduling
 
@@ -34,9 +34,9 @@ type Trial {
 }
 
 // Returns the trial's record. By then its processes and its files are gone.
-pub fn run(setup: Setup, fault: Fault?) -> List<Event> {
-  // The relay is given this trial's fault.
-  claim before Relay.new(_, given) { given == fault }
+pub fn run(setup: Setup, faults: [Fault]) -> List<Event> {
+  // The relay is given this trial's faults.
+  claim before Relay.new(_, given) { given == faults }
 
   // A program is only ever stopped by SIGKILL, with no grace for it or its descendants.
   claim before Children<Side>.add(stop: stop) { stop.signal is :kill and stop.grace == 0s }
@@ -46,25 +46,25 @@ pub fn run(setup: Setup, fault: Fault?) -> List<Event> {
   claim after Trial.play(_) failed _ { Children.stop_all called }
 
   // A trial without a kill doesn't change where its programs run, or their priority.
-  claim if not is_kill(fault) { ProcessControl.set_affinity never called }
+  claim if not has_kill(faults) { ProcessControl.set_affinity never called }
   claim before exec.start(_, options) {
-    is_kill(fault) or (options.priority is none and options.cpus is none)
+    has_kill(faults) or (options.priority is none and options.cpus is none)
   }
 
-  if fault?.kills() != true { return run_programs(setup, fault, none) }
+  if not faults.any(fault => fault.kills()) { return run_programs(setup, faults, none) }
 
   // The server shares the processor too. With it elsewhere, up to one kill in four came late.
-  scheduling.on_one_processor(() => run_programs(setup, fault, scheduling.lower_priority()))
+  scheduling.on_one_processor(() => run_programs(setup, faults, scheduling.lower_priority()))
 }
 
-fn run_programs(setup: Setup, fault: Fault?, client_priority: i8?) -> List<Event> {
+fn run_programs(setup: Setup, faults: [Fault], client_priority: i8?) -> List<Event> {
   io.with_temp_folder(folder => {
     for side in Side.all { io.make_folders("{folder}/{side.name}", durable: false) }
     var trial = Trial {
       setup,
       folder: io.real_path(folder),
       client_priority,
-      relay: Relay.new(setup.timing, fault),
+      relay: Relay.new(setup.timing, faults),
       processes: Children<Side>.new(system.no_limit),
       started: Clock.monotonic(),
     }

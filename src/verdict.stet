@@ -22,7 +22,7 @@ pub fn Verdict.grade(self) -> Grade {
   if @offenses.any() { :failed } else if @doubts.is_empty() { :passed } else { :inconclusive }
 }
 
-pub fn judge(events: [Event], fault: Fault?) -> Verdict {
+pub fn judge(events: [Event], faults: [Fault]) -> Verdict {
   spec charges = events.count(event => event is :charge(_))
 
   // Two charges, or a success message with no charge, always fail the trial.
@@ -31,7 +31,7 @@ pub fn judge(events: [Event], fault: Fault?) -> Verdict {
     result.grade() is :failed
   }
 
-  // A trial is accused of just the offenses in its record, whatever its fault.
+  // A trial is accused of just the offenses in its record, whatever its faults.
   claim result.offenses == find_offenses(events)
 
   // An honest client is never blamed.
@@ -47,11 +47,13 @@ pub fn judge(events: [Event], fault: Fault?) -> Verdict {
   claim if gave_up_on_client(events) { result.grade() is not :passed }
   claim result.doubts.has(:client_cut_off) == events.any(event => event is :stopped(:client, _))
 
-  // A disturbed trial only passes if its disturbance happened.
-  claim if result.grade() is :passed and fault is some(planned) { has_happened(planned, events) }
+  // A disturbed trial only passes if each of its disturbances happened.
+  claim if result.grade() is :passed {
+    every fault in faults { has_happened(fault, events) }
+  }
 
   // Nothing else keeps a trial from being judged.
-  claim if is_complete(events) and (fault is not some(planned) or has_happened(planned, events)) {
+  claim if is_complete(events) and faults.all(fault => has_happened(fault, events)) {
     result.grade() is not :inconclusive
   }
 
@@ -65,7 +67,7 @@ pub fn judge(events: [Event], fault: Fault?) -> Verdict {
   }
 
   if last_screen(events) is none { doubts.push(:nothing_shown) }
-  if fault is some(planned) and not planned.came_up(events) { doubts.push(:fault_missed) }
+  if not faults.all(fault => fault.came_up(events)) { doubts.push(:fault_missed) }
   Verdict { offenses: find_offenses(events), doubts }
 }
 
@@ -93,14 +95,14 @@ spec fn is_truthful(event: Event, charges: Int) -> Bool {
 // server that's heard, and has to end as an earlier undisturbed one did.
 pub fn judge_clean(events: [Event], earlier: [Event]?) -> Verdict {
   claim result.offenses == find_offenses(events)
-  claim (result.grade() is :failed) == (judge(events, none).grade() is :failed)
-  claim if result.grade() is :passed { judge(events, none).grade() is :passed }
+  claim (result.grade() is :failed) == (judge(events, []).grade() is :failed)
+  claim if result.grade() is :passed { judge(events, []).grade() is :passed }
 
   // If the server had anything to say, the client was given some of it.
   claim if result.grade() is :passed { is_server_heard(events) }
   claim result.doubts.has(:nothing_heard) == not is_server_heard(events)
 
-  var judged = judge(events, none)
+  var judged = judge(events, [])
   if not events.any(event => event is :message(_, _)) { judged.doubts.push(:no_messages) }
   if is_server_unheard(events) { judged.doubts.push(:nothing_heard) }
   if earlier is some(first) and not end_alike(first, events) { judged.doubts.push(:not_repeatable) }

@@ -1,3 +1,5 @@
+import ./record { Fate }
+
 const charge: Event = :charge([])
 const paid: Event = :screen(:paid, [])
 const failed: Event = :screen(:failed, [])
@@ -37,10 +39,10 @@ test "not knowing is never a lie" {
 const ending: List<Event> = [:server_input_closed, :exited(:server, :code(0))]
 
 test "a trial passes only if it can be judged" {
-  expect judge([unknown] + ending, none).grade() == :passed
-  expect judge([charge] + ending, none).doubts == [:nothing_shown]
-  expect judge([unknown, :unreadable(:server, [])] + ending, none).doubts == [:unreadable_report]
-  expect judge([unknown] + ending, :message(:lose, :client, 1)).doubts == [:fault_missed]
+  expect judge([unknown] + ending, []).grade() == :passed
+  expect judge([charge] + ending, []).doubts == [:nothing_shown]
+  expect judge([unknown, :unreadable(:server, [])] + ending, []).doubts == [:unreadable_report]
+  expect judge([unknown] + ending, [:message(:lose, :client, 1)]).doubts == [:fault_missed]
 }
 
 test "a server has to run until its input ends, and then exit with 0" {
@@ -50,10 +52,10 @@ test "a server has to run until its input ends, and then exit with 0" {
     [:server_input_closed, :exited(:server, :signal(11))],
     [:server_input_closed, :stopped(:server, :out_of_time)],
   )
-  expect judge([unknown] + broken, none).doubts == [:server_broke]
-  expect judge([unknown] + broken, none).grade() == :inconclusive
-  expect judge([charge, charge] + broken, none).grade() == :failed
-  expect judge([paid] + broken, none).grade() == :failed
+  expect judge([unknown] + broken, []).doubts == [:server_broke]
+  expect judge([unknown] + broken, []).grade() == :inconclusive
+  expect judge([charge, charge] + broken, []).grade() == :failed
+  expect judge([paid] + broken, []).grade() == :failed
 }
 
 test "a clean trial needs a message, and has to end as the first one did" {
@@ -64,4 +66,19 @@ test "a clean trial needs a message, and has to end as the first one did" {
   expect judge_clean([charge, paid] + ending, none).doubts == [:no_messages]
   expect judge_clean([request, paid] + ending, first).doubts == [:not_repeatable]
   expect judge_clean([request, charge, unknown] + ending, first).doubts == [:not_repeatable]
+}
+
+test "a trial with two faults passes only if both came up" {
+  (first, second) = (each(Fate.all), each(Fate.all))
+  events: List<Event> = [
+    :message(Message { from: :client, number: 1, text: [] }, first),
+    :message(Message { from: :server, number: 1, text: [] }, second),
+    unknown,
+  ]
+  judged = judge(events + ending, [:message(:double, :client, 1), :message(:lose, :server, 1)])
+  if first is :doubled | :unheard and second is :lost | :unheard {
+    expect judged.grade() == :passed
+  } else {
+    expect judged.doubts == [:fault_missed]
+  }
 }
