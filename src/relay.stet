@@ -37,15 +37,27 @@ type Phase =
 
 data Held { message: Message, since: Duration, is_delayed: Bool }
 
+// A delay ends on time, but a hold outlasts any talk. Only a silence shows that the client won't
+// finish without the message.
+fn Held.waiting_since(self, last_activity: Duration) -> Duration {
+  if @is_delayed { @since } else { last_activity }
+}
+
+// Something that may free a message that's held back.
+type Occasion = overtaken(sender: Side) | time_passed | client_gone
+
 pub type Relay {
   timing: Timing,
   faults: List<Fault>,
   pub readonly events: List<Event> = [],
   phase: Phase = :talking,
-  held: Held? = none,
+  // In the order that they were sent.
+  held: List<Held> = [],
   // What the server did while the client was being killed.
   postponed: List<Input> = [],
+  // When a program last printed a line, or was started.
   last_activity: Duration = 0s,
+  last_release: Duration = 0s,
   client_messages: Int = 0,
   server_messages: Int = 0,
   screens: Int = 0,
@@ -53,7 +65,7 @@ pub type Relay {
 }
   // A trial disturbs nothing but what its faults name.
   claim every event in @events { is_allowed(event, @faults) }
-  claim if @held is some(held) { is_allowed(:message(held.message, :held), @faults) }
+  claim every held in @held { is_allowed(:message(held.message, :held), @faults) }
   claim if @phase is :about_to_kill(_) | :killing { has_kill(@faults) }
 
   // A message that a fault names doesn't slip through.
@@ -196,10 +208,10 @@ pub fn Relay.deadline(self) -> Duration? {
   }
 }
 
-// A delay ends on time, but a hold outlasts any talk. Only a silence shows that the client won't
-// finish without the message.
+// The client isn't cut off until it has had time to act on each message that was held back.
 fn Relay.waiting_since(self) -> Duration {
-  if @held is some(held) and held.is_delayed { held.since } else { @last_activity }
+  earliest = @held.map(held => held.waiting_since(@last_activity)).min()
+  earliest else max(@last_activity, @last_release)
 }
 
 pub fn Relay.tick(edit self, now: Duration) {
@@ -219,7 +231,7 @@ pub fn Relay.tick(edit self, now: Duration) {
   if now < deadline { return }
   match @phase {
     :talking if now >= @timing.limit => @stop(:client, :out_of_time)
-    :talking if @held is not none => @release(now)
+    :talking if not @held.is_empty() => @release(:time_passed, now)
     :talking => @stop(:client, :silent)
     :about_to_kill(_) => @kill_client()
     :finishing(_) => @stop(:server, :out_of_time)
@@ -234,7 +246,7 @@ pub fn Relay.abandon(edit self, now: Duration) {
   postponed = replace(edit @postponed, [])
   @events.push(:abandoned)
   @phase = :over
-  @release(now)
+  @release(:client_gone, now)
   @catch_up(postponed, now)
 }
 
@@ -309,21 +321,37 @@ fn Relay.pass_on(edit self, from: Side, take text: List<u8>, now: Duration) {
   mishap = find_mishap(@faults, message)
   fate: Fate = if @is_listening(from.peer()) { mishap?.fate else :delivered } else { :unheard }
   @events.push(:message(message, fate))
+  match fate {
+    :held => @held.push(Held { message, since: now, is_delayed: mishap == :delay })
+    // If this message is unheard, a delayed one has nothing left to wait for either.
+    :delivered | :doubled | :unheard => @release(:overtaken(from), now)
+    :lost | :died_with_client | :released => {}
+  }
+
   if mishap?.kills == true and fate is not :unheard and @phase is :talking {
     @phase = :about_to_kill(now + reaction_time)
-  } else if fate is :held {
-    @held = Held { message, since: now, is_delayed: mishap == :delay }
-  } else if @held is some(held) and held.is_delayed and held.message.from == from {
-    @release(now)
   }
 }
 
-// Lets go of the message that's being held back, if there is one.
-fn Relay.release(edit self, now: Duration) {
-  Held { message, .. } = @held.take() else return
-  fate: Fate = if @is_listening(message.from.peer()) { :released } else { :unheard }
-  @events.push(:message(message, fate))
-  @last_activity = now
+// Lets go of each held message that this occasion frees, in the order that they were sent.
+fn Relay.release(edit self, occasion: Occasion, now: Duration) {
+  for held in replace(edit @held, []) {
+    if @is_freed(held, occasion, now) {
+      fate: Fate = if @is_listening(held.message.from.peer()) { :released } else { :unheard }
+      @events.push(:message(held.message, fate))
+      @last_release = now
+    } else {
+      @held.push(held)
+    }
+  }
+}
+
+fn Relay.is_freed(self, held: Held, occasion: Occasion, now: Duration) -> Bool {
+  match occasion {
+    :overtaken(sender) => held.is_delayed and held.message.from == sender
+    :time_passed => now >= held.waiting_since(@last_activity) + @timing.patience
+    :client_gone => true
+  }
 }
 
 fn Relay.is_listening(self, side: Side) -> Bool {
@@ -378,7 +406,7 @@ fn Relay.finish(edit self, now: Duration) {
   proved require not @is_client_dying() and has_gone_before(:client, @events, @events.size)
 
   @phase = if @server_has_exited { :over } else { :finishing(now + @timing.patience) }
-  @release(now)
+  @release(:client_gone, now)
   if not @server_has_exited { @events.push(:server_input_closed) }
 }
 

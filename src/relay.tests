@@ -337,6 +337,89 @@ test "all of the client's starts share one limit" {
   expect relay.events.last() == :stopped(:client, :out_of_time)
 }
 
+// Has the same side send two messages, a second apart, which meet these mishaps.
+fn after_two_messages(from: Side, first: Mishap, second: Mishap) -> Relay {
+  var relay = Relay.new(timing, [:message(first, from, 1), :message(second, from, 2)])
+  relay.say(from, "one", 0s)
+  relay.say(from, "two", 1s)
+  relay
+}
+
+// Returns the numbers of the messages that have arrived late, in the order that they did.
+fn Relay.late_arrivals(self) -> List<Int> {
+  @events.filter_map(event => if event is :message(message, :released) {
+    some(message.number)
+  } else {
+    none
+  })
+}
+
+test "only a message that gets through when it's sent overtakes a delayed one" {
+  (from, second) = (each(Side.all), each(Mishap.all))
+  expected: List<Int> = if second is :double | :kill_after { [1] } else { [] }
+  expect after_two_messages(from, :delay, second).late_arrivals() == expected
+  expect after_two_messages(from, :hold, second).late_arrivals() == []
+}
+
+test "a message overtakes each of its sender's that's delayed, and none that's on hold" {
+  from = each(Side.all)
+  (first, second, expected) = each(
+    (Mishap.delay, Mishap.delay, "[1, 2]"),
+    (Mishap.delay, Mishap.hold, "[1]"),
+    (Mishap.hold, Mishap.delay, "[2]"),
+    (Mishap.hold, Mishap.hold, "[]"),
+  )
+  var relay = after_two_messages(from, first, second)
+  relay.say(from.peer(), "hello", 2s)
+  expect relay.late_arrivals() == []
+  relay.say(from, "three", 2s)
+  expect "{relay.late_arrivals()}" == expected
+}
+
+test "a delay that runs out neither frees the next held message nor makes it wait longer" {
+  var relay = after_two_messages(each(Side.all), :delay, each(Mishap.delay, Mishap.hold))
+  expect relay.deadline() == 5s
+  relay.tick(5s)
+  expect relay.late_arrivals() == [1] and relay.deadline() == 6s
+  relay.tick(6s)
+  expect relay.late_arrivals() == [1, 2] and relay.deadline() == 11s
+}
+
+test "messages that are due together go in the order sent" {
+  var relay = after_two_messages(:client, :hold, each(Mishap.delay, Mishap.hold))
+  expect relay.deadline() == 6s
+  if each(true, false) { relay.tick(6s) } else { relay.quit(:client, 2s) }
+  expect relay.late_arrivals() == [1, 2]
+}
+
+test "a delayed message doesn't wait for an earlier one that's on hold" {
+  var relay = after_two_messages(each(Side.all), :hold, :delay)
+  relay.say(:client, "@screen unknown", 3s)
+  relay.tick(6s)
+  expect relay.late_arrivals() == [2] and relay.deadline() == 8s
+  relay.tick(8s)
+  expect relay.late_arrivals() == [2, 1]
+}
+
+test "a kill neither frees nor destroys a held message, even if it comes too late" {
+  (first, due) = each((Mishap.delay, 5s), (Mishap.hold, 7s))
+  var relay = after_two_messages(each(Side.all), first, :kill_before)
+  relay.tick(2s)
+  if each(true, false) { relay.client_dies(2s) } else { relay.quit(:client, 2s) }
+  expect relay.events.last() == :client_restarted and relay.late_arrivals() == []
+  expect relay.deadline() == due
+  relay.tick(due)
+  expect relay.late_arrivals() == [1]
+}
+
+test "a delay that runs out during a kill ends after the restart" {
+  var relay = after_two_messages(each(Side.all), :delay, :kill_before)
+  for now in [5s, 6s] { relay.tick(now) }
+  relay.client_dies(6s)
+  relay.tick(6s)
+  expect relay.events is [_, _, :client_killed, :client_restarted, :message(_, :released)]
+}
+
 type Step = request | reply | screen | charge | client_exits | server_exits | short_wait | long_wait
 type Ordinal = Int where 1 <= it <= 3
 
@@ -390,28 +473,39 @@ fn World.step(edit self, step: Step) {
   @relay.tick(@now)
 }
 
+// A fault at an early step. With no mishap, it's a kill at a screen.
+data Target { mishap: Mishap?, side: Side, number: Ordinal }
+
+fn Target.fault(self) -> Fault {
+  if @mishap is some(kind) { :message(kind, @side, @number) } else { :kill_after_screen(@number) }
+}
+
+fn Target.step(self) -> (Side?, Int) { (@mishap.map(_ => @side), @number) }
+
 test "whatever the two programs do, the record accounts for every line" (
   steps: List<Step>,
-  mishap: Mishap?,
-  target_side: Side,
-  target: Ordinal,
+  first: Target,
+  second: Target,
 ) {
-  planned: Fault = if mishap is some(kind) {
-    :message(kind, target_side, target)
+  has_two = each(false, true) and first.step() != second.step()
+  targets: List<Target> = if has_two { [first, second] } else { [first] }
+  faults = targets.map(target => target.fault())
+  var world = World { relay: Relay.new(timing, faults) }
+  is_abandoned = each(false, true)
+  ending: List<Step> = if is_abandoned {
+    []
   } else {
-    :kill_after_screen(target)
+    List.filled(faults.size + 1, Step.client_exits) + [:server_exits]
   }
 
-  var world = World { relay: Relay.new(timing, [planned]) }
-  is_abandoned = each(false, true)
-  ending: List<Step> = if is_abandoned { [] } else { [:client_exits, :client_exits, :server_exits] }
   for step in steps + ending {
     world.step(step)
     expect world.relay.is_over() == not (world.client_is_running() or world.server_is_running)
   }
 
   if is_abandoned { world.relay.abandon(world.now) }
-  expect world.relay.is_over() and world.count(:client_restarted) <= 1
+  expect world.relay.is_over()
+    and world.count(:client_restarted) <= faults.count(fault => fault.kills())
   expect world.count(:charge([])) == world.charges
   expect world.count(:screen(:paid, [])) == world.screens
   for side in Side.all {
@@ -420,9 +514,12 @@ test "whatever the two programs do, the record accounts for every line" (
       fates = Fate.all.flat_map(fate => List.filled(world.count(:message(message, fate)), fate))
       expect fates is [_] | [:held, :released | :unheard] and fates != [:held]
 
-      // The chosen message doesn't slip through.
-      if side == target_side and message.number == target and mishap is some(kind) {
-        expect kind is :kill_after or not fates.has(:delivered)
+      // A chosen message doesn't slip through, and no other is lost, doubled or held back.
+      if targets.first_where(target => target.step() == (side, message.number)) is some(chosen) {
+        expect chosen.mishap == :kill_after or not fates.has(:delivered)
+      } else {
+        expect fates is [:delivered | :unheard]
+          or (side is :client and fates == [:died_with_client])
       }
     }
   }
