@@ -48,35 +48,58 @@ fn Fault.mishap_for(self, message: Message) -> Mishap? {
   }
 }
 
-// Whether the trial put this fault to the test. A message that nobody is left to hear counts, since
-// there's then nothing to disturb.
-pub fn Fault.came_up(self, events: [Event]) -> Bool {
-  claim result == has_happened(self, events)
-
-  var screens = 0, is_kill_due = false
-  for at, event in events {
-    invariant screens == events[..at].count(earlier => earlier is :screen(_, _))
-    invariant is_kill_due == any step in 0..at { is_kill_step(self, events, step) }
-
-    if event is :message(message, fate) and @mishap_for(message) is some(mishap) {
-      if fate is :unheard or (fate == mishap.fate and not mishap.kills) { return true }
-      if fate == mishap.fate { is_kill_due = true }
-    } else if event is :screen(_, _) {
-      screens += 1
-      if self == :kill_after_screen(screens) { is_kill_due = true }
-    } else if event is :client_restarted and is_kill_due {
-      return true
-    }
+// Returns where the record shows that this fault, one of the trial's `faults`, was put to the test.
+// That's at its message, or for a kill, at the restart. A message that nobody is left to hear
+// counts, since there's then nothing to disturb.
+pub fn Fault.find_in(self, events: [Event], faults: [Fault]) -> Int? {
+  claim (result is not none) == has_happened(self, faults, events)
+  claim if result is some(found) {
+    is_shown_at(self, faults, events, found)
+      and every at in 0..found { not is_shown_at(self, faults, events, at) }
   }
 
-  false
+  var screens = 0, is_kill_due = false, is_client_dying = false
+  for at, event in events {
+    invariant screens == events[..at].count(earlier => earlier is :screen(_, _))
+    invariant is_kill_due == any step in 0..at { begins_kill(self, faults, events, step) }
+    invariant is_client_dying == is_being_killed(faults, events, at)
+
+    if event is :message(message, fate) and @mishap_for(message) is some(mishap) {
+      if fate is :unheard or (fate == mishap.fate and not mishap.kills) { return at }
+    } else if event is :screen(_, _) {
+      screens += 1
+    } else if event is :client_restarted {
+      if is_kill_due { return at }
+      is_client_dying = false
+    }
+
+    if @kills_at(event, screens) and not is_client_dying { is_kill_due = true }
+    if faults.any(fault => fault.kills_at(event, screens)) { is_client_dying = true }
+  }
+
+  none
+}
+
+// `screens` counts those shown so far, including this event if it's one.
+fn Fault.kills_at(self, event: Event, screens: Int) -> Bool {
+  match event {
+    :message(message, fate) =>
+      @mishap_for(message) is some(mishap) and mishap.kills and fate == mishap.fate
+    :screen(_, _) => self == :kill_after_screen(screens)
+    else => false
+  }
 }
 
 // Whether the record shows the disturbance that the fault names, at the step that it names.
-pub spec fn has_happened(fault: Fault, events: [Event]) -> Bool {
-  any at in 0..events.size {
-    is_disturbed(fault, events[at]) or is_restart_for(fault, events, at)
-  }
+pub spec fn has_happened(fault: Fault, faults: [Fault], events: [Event]) -> Bool {
+  any at in 0..events.size { is_shown_at(fault, faults, events, at) }
+}
+
+spec fn is_shown_at(fault: Fault, faults: [Fault], events: [Event], at: Int) -> Bool {
+  event = events.get(at) else return false
+  is_disturbed(fault, event)
+    or (event is :client_restarted
+      and any step in 0..at { begins_kill(fault, faults, events, step) })
 }
 
 spec fn is_disturbed(fault: Fault, event: Event) -> Bool {
@@ -90,13 +113,26 @@ spec fn is_disturbed(fault: Fault, event: Event) -> Bool {
       | (_, :unheard)
 }
 
-spec fn is_restart_for(fault: Fault, events: [Event], at: Int) -> Bool {
-  events.get(at) is some(:client_restarted)
-    and any step in 0..at { is_kill_step(fault, events, step) }
+// One kill can't count for two faults.
+spec fn begins_kill(fault: Fault, faults: [Fault], events: [Event], at: Int) -> Bool {
+  is_kill_step(fault, events, at) and not is_being_killed(faults, events, at)
+}
+
+// Whether, before this position, a kill's step has come and the client hasn't been started since.
+pub spec fn is_being_killed(faults: [Fault], events: [Event], end: Int) -> Bool {
+  any at in 0..end {
+    is_step(faults, events, at)
+      and every later in at + 1..end { events.get(later) is not some(:client_restarted) }
+  }
+}
+
+// Whether the event at this position is a step at which the trial kills the client.
+pub spec fn is_step(faults: [Fault], events: [Event], at: Int) -> Bool {
+  any fault in faults { is_kill_step(fault, events, at) }
 }
 
 // Whether the event at this position is the one that the fault kills the client at.
-pub spec fn is_kill_step(fault: Fault, events: [Event], at: Int) -> Bool {
+spec fn is_kill_step(fault: Fault, events: [Event], at: Int) -> Bool {
   event = events.get(at) else return false
   match (fault, event) {
     (:message(:kill_before, from, number), :message(message, :died_with_client))

@@ -14,6 +14,9 @@ test "every message gets every mishap, and the client is killed after every scre
   expect names([]) == ""
 }
 
+// Whether a trial with just this fault put it to the test.
+fn Fault.came_up(self, events: [Event]) -> Bool { @find_in(events, [self]) is not none }
+
 test "a kill has only come up if the client was restarted, or had already gone" {
   kill: Fault = :message(:kill_after, :server, 1)
   expect not kill.came_up([message(:server, 1)])
@@ -44,4 +47,21 @@ test "a restart doesn't count if it comes before the step" {
   expect Fault.kill_after_screen(1).came_up(events)
   expect not Fault.kill_after_screen(2).came_up(events)
   expect not Fault.message(:kill_after, :client, 1).came_up(events)
+}
+
+test "a line from a client that's already being killed doesn't count as a second kill" {
+  last_message: Event = :message(Message { from: :client, number: 1, text: [] }, :died_with_client)
+  (line, second) = each(
+    (last_message, Fault.message(:kill_before, :client, 1)),
+    (Event.screen(:paid, []), Fault.kill_after_screen(1)),
+  )
+  first: Fault = :message(:kill_after, :server, 1)
+  faults: List<Fault> = each([first, second], [second, first])
+  kill: List<Event> = [:client_killed, :client_restarted]
+
+  once = [message(:server, 1), line] + kill
+  expect first.find_in(once, faults) == 3 and second.find_in(once, faults) is none
+
+  twice = [message(:server, 1)] + kill + [line] + kill
+  expect first.find_in(twice, faults) == 2 and second.find_in(twice, faults) == 5
 }

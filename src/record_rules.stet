@@ -1,5 +1,5 @@
 // The terms of the relay's claims, which say what a trial's record may hold. None of this is built.
-import ./fault { Fault, Mishap, is_kill_step }
+import ./fault { Fault, Mishap, is_step }
 import ./protocol { Line }
 import ./record { Event, Message, Side }
 
@@ -35,11 +35,6 @@ pub spec fn is_as_named(event: Event, faults: [Fault]) -> Bool {
     :delivered => names(faults, :kill_after, message)
     :unheard => true
   }
-}
-
-// Whether the event at this position is a step at which the trial kills the client.
-pub spec fn is_step(faults: [Fault], events: [Event], at: Int) -> Bool {
-  any fault in faults { is_kill_step(fault, events, at) }
 }
 
 pub spec fn has_step_before(faults: [Fault], events: [Event], end: Int) -> Bool {

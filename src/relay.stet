@@ -1,12 +1,11 @@
 // Decides what happens in one trial. It's told what the two programs do and what time it is, and
 // answers by adding events to its record. The caller acts on those events and on nothing else, so
 // the record can't differ from what was done.
-import ./fault { Fault, find_mishap }
+import ./fault { Fault, find_mishap, is_being_killed, is_step }
 import ./protocol
 import ./record { Event, Exit, Fate, Message, Side, StopReason }
 import ./record_rules {
   has_gone_before, has_kill, has_step_before, is_allowed, is_as_named, is_kill, is_record_of,
-  is_step,
 }
 
 pub data Timing {
@@ -68,8 +67,16 @@ pub type Relay {
   claim every held in @held { is_allowed(:message(held.message, :held), @faults) }
   claim if @phase is :about_to_kill(_) | :killing { has_kill(@faults) }
 
-  // A message that a fault names doesn't slip through.
-  claim every event in @events { is_as_named(event, @faults) }
+  // A message that a fault names doesn't slip through, though it may die with a client that's
+  // already being killed.
+  claim every at, event in @events {
+    is_as_named(event, @faults)
+      or (event is :message(Message { from: :client, .. }, :died_with_client)
+        and is_being_killed(@faults, @events, at))
+  }
+  claim if @phase is :about_to_kill(_) | :killing {
+    is_being_killed(@faults, @events, @events.size)
+  }
 
   // The client is killed at most once for each kill that's named, and started again at most once.
   claim @events.count(event => event is :client_killed) <= @faults.count(fault => is_kill(fault))

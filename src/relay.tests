@@ -506,6 +506,12 @@ test "whatever the two programs do, the record accounts for every line" (
   if is_abandoned { world.relay.abandon(world.now) }
   expect world.relay.is_over()
     and world.count(:client_restarted) <= faults.count(fault => fault.kills())
+
+  // Each kill that's found in the record had a restart of its own, unless its message was unheard.
+  events = world.relay.events
+  found = faults.filter_map(fault => fault.find_in(events, faults))
+  expect found.count(at => events[at] is :client_restarted) == world.count(:client_restarted)
+
   expect world.count(:charge([])) == world.charges
   expect world.count(:screen(:paid, [])) == world.screens
   for side in Side.all {

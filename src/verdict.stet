@@ -49,11 +49,11 @@ pub fn judge(events: [Event], faults: [Fault]) -> Verdict {
 
   // A disturbed trial only passes if each of its disturbances happened.
   claim if result.grade() is :passed {
-    every fault in faults { has_happened(fault, events) }
+    every fault in faults { has_happened(fault, faults, events) }
   }
 
   // Nothing else keeps a trial from being judged.
-  claim if is_complete(events) and faults.all(fault => has_happened(fault, events)) {
+  claim if is_complete(events) and faults.all(fault => has_happened(fault, faults, events)) {
     result.grade() is not :inconclusive
   }
 
@@ -67,7 +67,7 @@ pub fn judge(events: [Event], faults: [Fault]) -> Verdict {
   }
 
   if last_screen(events) is none { doubts.push(:nothing_shown) }
-  if not faults.all(fault => fault.came_up(events)) { doubts.push(:fault_missed) }
+  if faults.any(fault => fault.find_in(events, faults) is none) { doubts.push(:fault_missed) }
   Verdict { offenses: find_offenses(events), doubts }
 }
 
