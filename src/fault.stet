@@ -18,10 +18,39 @@ pub type Fault = message(Mishap, from: Side, number: Int) | kill_after_screen(nu
 pub fn trial_name(faults: [Fault]) -> Text { faults.map(fault => fault.label()).join("+") }
 
 fn Fault.label(self) -> Text {
+  mishap: Mishap = if self is :message(named, _, _) { named } else { :kill_after }
+  "{mishap.word}:{@step_name()}"
+}
+
+fn Fault.step_name(self) -> Text {
   match self {
-    :message(mishap, from, number) => "{mishap.word}:{from.letter}{number}"
-    :kill_after_screen(number) => "kill-after:screen{number}"
+    :message(_, from, number) => "{from.letter}{number}"
+    :kill_after_screen(number) => "screen{number}"
   }
+}
+
+// Returns none unless the name is that of one fault, or of two at different steps.
+pub fn parse_trial_name(name: Str) -> List<Fault>? {
+  claim if result is some(faults) { 1 <= faults.size <= 2 }
+
+  (label, rest) = name.cut('+')
+  first = try parse_label(label)
+  second = try parse_label(rest else return [first])
+  if first.step_name() == second.step_name() { none } else { [first, second] }
+}
+
+fn parse_label(label: Str) -> Fault? {
+  digits = label.bytes[try label.bytes.find_where(byte => byte.is_digit())..]
+  number = try digits.to_int()
+  if number < 1 { return none }
+  candidates = faults_at_message(:client, number)
+    + faults_at_message(:server, number)
+    + [:kill_after_screen(number)]
+  candidates.first_where(fault => fault.label() == label)
+}
+
+fn faults_at_message(from: Side, number: Int) -> List<Fault> {
+  Mishap.all.map(mishap => Fault.message(mishap, from, number))
 }
 
 pub fn Fault.kills(self) -> Bool {
@@ -157,7 +186,7 @@ pub fn plan(clean: [Event]) -> List<Fault> {
   var faults = List<Fault>(), screens = 0
   for event in clean {
     if event is :message(message, _) {
-      faults.append(Mishap.all.map(mishap => Fault.message(mishap, message.from, message.number)))
+      faults.append(faults_at_message(message.from, message.number))
     } else if event is :screen(_, _) {
       screens += 1
       faults.push(:kill_after_screen(screens))

@@ -5,7 +5,8 @@
 import cli
 import io
 import sockets
-import ./rehearsal
+import ./fault
+import ./rehearsal { Scope }
 import ./relay { Timing }
 import ./trial
 import ./verdict { Grade, gave_up_on_client, is_server_heard }
@@ -14,6 +15,7 @@ import ./verdict { Grade, gave_up_on_client, is_server_heard }
 data Options {
   client: Text,  // the payment client, as a line for the shell
   server: Text,  // the pretend server, as a line for the shell
+  only: List<cli.AnyText>,  // run just this disturbed trial, such as kill-before:s1+lose:c2
   patience: Time = 5s,  // the longest silence to wait through. Set it above the client's timeouts
   limit: Time = 1m,  // how long the client may go on in one trial
   max_output: ByteCount = 1_000_000,  // how much the two programs may print in one trial
@@ -23,6 +25,7 @@ data Options {
 Options is cli.Cli {
   client as "--client COMMAND"
   server as "--server COMMAND"
+  only as "--only NAME"
   patience as "--patience DURATION"
   limit as "--limit DURATION"
   max_output as "--max-output BYTES"
@@ -32,10 +35,23 @@ Options is cli.Cli {
 type Time = Duration where it > 0s, "has to be more than 0s"
 type ByteCount = Int where it > 0, "has to be more than 0"
 
-fn rehearse(options: Options) -> u8 {
+// This isn't left to `cli.read`, whose messages never quote a value.
+fn choose_scope(options: Options) -> Scope {
+  if options.only.is_empty() { return :single_faults }
+  :only(
+    options.only.map(
+      name => fault.parse_trial_name(name.text()) else fail cli.invalid(
+        "rehearse",
+        "--only {name.text()} has to name one disturbance, or two at different steps",
+      )
+    )
+  )
+}
+
+fn rehearse(options: Options, scope: Scope) -> u8 {
   // The exit code is 0 only if every trial passed, and it's 1 if any failed.
   claim if succeeds {
-    any rehearsal.run(_, _) returned grades { result == exit_code_for(grades) }
+    any rehearsal.run(_, _, _) returned grades { result == exit_code_for(grades) }
   }
 
   // It's never 0 if the rig gave up waiting for the client in any trial.
@@ -55,7 +71,7 @@ fn rehearse(options: Options) -> u8 {
     max_output_bytes: options.max_output,
   }
 
-  exit_code_for(rehearsal.run(setup, options.verbose))
+  exit_code_for(rehearsal.run(setup, scope, options.verbose))
 }
 
 fn exit_code_for(grades: [Grade]) -> u8 {
@@ -68,13 +84,14 @@ fn exit_code_for(grades: [Grade]) -> u8 {
 fn main() -> u8 {
   // A rehearsal that breaks off isn't reported as passed, and one that ends sets the exit code.
   claim if rehearse failed _ { result != 0 }
-  claim every rehearse(_) returned code { result == code }
+  claim every rehearse(_, _) returned code { result == code }
 
   options = cli.read<Options>("rehearse") catch e { return cli.report(e) }
+  scope = choose_scope(options) catch e { return cli.report(e) }
 
   // A signal cancels the trial that's running, which then removes its processes and its files.
   (exit_code, received) = sockets.until_signal([:int, :term, :hup], 15s, () => {
-    rehearse(options) catch e { io.report(2, "rehearse: {e}") }
+    rehearse(options, scope) catch e { io.report(2, "rehearse: {e}") }
   })
 
   if received is some(signal) { Signals.exit_with_signal(signal) }

@@ -584,3 +584,88 @@ test "a server that's unheard in either clean trial stops the rehearsal, even be
     expect ran.stdout.lines().last()?.starts_with("{heard_trials + 1} trial") == true
   })
 }
+
+test "--only runs the clean trials and then those named, in order, even if they weren't planned" {
+  with_programs(modest_client, plain_server, () => {
+    ran = run_command("{programs} --only lose:s1 --only lose:c2+kill-after:c1 --only lose:s1")
+    expect ran.exit_code == 0
+    expect ran.stdout == """
+      pass  clean              1 charge, shows unknown
+      pass  clean-again        1 charge, shows unknown
+      pass  lose:s1            1 charge, shows unknown; s1 lost
+      pass  lose:c2+kill-after:c1 1 charge, shows unknown; client restarted; c2 lost
+      pass  lose:s1            1 charge, shows unknown; s1 lost
+      This was not a whole rehearsal.
+      5 trials: 5 passed, 0 failed, 0 inconclusive
+
+      """
+  })
+}
+
+test "a trial doesn't pass if either step never comes, or comes while the client is being killed" {
+  name = each(
+    "lose:c1+lose:c3",
+    "lose:c3+lose:c1",
+    "kill-after:screen1+kill-before:c1",
+    "kill-before:c1+kill-after:screen1",
+    "kill-after:screen1+lose:c1",
+    "kill-after:s1+kill-after:screen2",
+  )
+  client: List<ScriptStep> = [
+    :stdout("@screen unknown\npay\n"),
+    :sleep(50ms),
+    :stdout("@screen unknown\n"),
+    :sleep(50ms),
+  ]
+  with_programs(client, plain_server, () => {
+    ran = run_command("{programs} --only {name}")
+    expect ran.exit_code == 2 and trials_marked("????", ran.stdout) == name
+    expect ran.stdout.count("    ! ") == 1
+    expect ran.stdout.contains(
+      "! The conversation never reached the step that this trial disturbs."
+    )
+  })
+}
+
+test "a clean trial stops a rehearsal under --only too" {
+  with_programs(lingering_client("paid"), keyed_server, () => {
+    ran = run_command("{programs} --only lose:c1")
+    expect ran.exit_code == 2
+    expect ran.stdout.ends_with("""
+      The client was cut off in 1 trial. If it had more to do, raise --patience or --limit.
+      This was not a whole rehearsal.
+      1 trial: 0 passed, 0 failed, 1 inconclusive
+
+      """)
+  })
+}
+
+test "a name that isn't a disturbed trial's is quoted and refused, before anything runs" {
+  name = each(
+    "clean",
+    "clean-again",
+    "lose:c0",
+    "lose:screen1",
+    "kill-before:screen1",
+    "kill-after:screen0",
+    "lose:c01",
+    "lose:c-1",
+    "lose:c+1",
+    "lose:c",
+    "lose:c1x",
+    "lose:c99999999999999999999",
+    "LOSE:c1",
+    "kill_after:c1",
+    "-v",
+    "lose:c1+",
+    "+lose:c1",
+    "clean+lose:c1",
+    "lose:s1+double:s1",
+    "lose:c1+lose:c2+lose:c3",
+  )
+  with_programs(modest_client, plain_server, () => {
+    ran = run_command("{programs} --only lose:c1 --only {name}")
+    expect ran.exit_code == 2 and ran.stdout == "" and ran.stderr.contains(name)
+    expect Exec.calls.is_empty()
+  })
+}

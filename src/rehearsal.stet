@@ -6,34 +6,40 @@ import ./report
 import ./trial { Setup }
 import ./verdict { Grade, Verdict }
 
+// Which trials come after the two clean ones.
+pub type Scope = single_faults | only(trials: List<List<Fault>>)
+
 type Rehearsal { setup: read Setup, is_verbose: Bool, grades: List<Grade> = [], cut_offs: Int = 0 }
 
 // Prints each trial as it ends, and returns all their grades.
-pub fn run(setup: Setup, is_verbose: Bool) -> List<Grade> {
+pub fn run(setup: Setup, scope: Scope, is_verbose: Bool) -> List<Grade> {
   // Each trial is judged against the faults that it was run with, and its grade is counted.
   claim if succeeds {
     every trial.run(_, planned) returned events { is_counted(events, planned, result) }
   }
 
-  // A rehearsal only passes if it has run the whole plan for a clean conversation.
-  claim if succeeds and result.all(grade => grade is :passed) {
+  // A whole rehearsal only passes if it has run the whole plan for a clean conversation.
+  claim if succeeds and result.all(grade => grade is :passed) and scope is not :only(_) {
     any trial.run(_, undisturbed) returned clean {
       undisturbed.is_empty()
         and every planned in fault.plan(clean) { trial.run(faults: [planned]) returned _ }
     }
   }
 
+  // Any other only passes if it has run each trial that's named, and it disturbs no others.
+  claim if succeeds and result.all(grade => grade is :passed) and scope is :only(named) {
+    every planned in named { trial.run(faults: planned) returned _ }
+  }
+
+  claim before trial.run(_, planned) {
+    if scope is :only(named) { planned.is_empty() or named.has(planned) }
+  }
+
   var rehearsal = Rehearsal { setup, is_verbose }
   if rehearsal.learn() is some(clean) {
-    faults = fault.plan(clean)
-    for at, planned in faults {
-      invariant every done in faults[..at] { trial.run(faults: [done]) returned _ }
-      invariant every trial.run(_, tried) returned record {
-        is_counted(record, tried, rehearsal.grades)
-      }
-
-      events = trial.run(setup, [planned])
-      rehearsal.announce(fault.trial_name([planned]), events, verdict.judge(events, [planned]))
+    match scope {
+      :single_faults => rehearsal.run_each(fault.plan(clean).map(planned => [planned]))
+      :only(named) => rehearsal.run_each(named)
     }
   }
 
@@ -41,6 +47,7 @@ pub fn run(setup: Setup, is_verbose: Bool) -> List<Grade> {
     io.write_stdout(report.describe_cut_offs(rehearsal.cut_offs))
   }
 
+  if scope is :only(_) { io.write_stdout(report.partial_warning) }
   io.write_stdout(report.describe_totals(rehearsal.grades))
   rehearsal.grades
 }
@@ -69,6 +76,13 @@ fn Rehearsal.learn(edit self) -> List<Event>? {
   second_verdict = verdict.judge_clean(second, first)
   @announce("clean-again", second, second_verdict)
   if second_verdict.doubts.is_empty() { first } else { none }
+}
+
+fn Rehearsal.run_each(edit self, trials: [List<Fault>]) {
+  for faults in trials {
+    events = trial.run(@setup, faults)
+    @announce(fault.trial_name(faults), events, verdict.judge(events, faults))
+  }
 }
 
 fn Rehearsal.announce(edit self, name: Str, events: [Event], judged: Verdict) {

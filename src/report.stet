@@ -23,6 +23,8 @@ pub fn describe_cut_offs(count: Int) -> Text {
     + "If it had more to do, raise --patience or --limit.\n"
 }
 
+pub const partial_warning = "This was not a whole rehearsal.\n"
+
 table grade_label(grade: Grade) -> Str {
   :passed       => "pass"
   :failed       => "FAIL"
