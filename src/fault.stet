@@ -173,18 +173,20 @@ spec fn is_kill_step(fault: Fault, events: [Event], at: Int) -> Bool {
   }
 }
 
-// Lists the faults to try, in the order of the clean conversation.
-pub fn plan(clean: [Event]) -> List<Fault> {
+// Lists the faults to try at these steps, in their order.
+pub fn plan(steps: [Event], earlier_screens: Int = 0) -> List<Fault> {
   // Every message meets every mishap.
-  claim every event in clean { is_covered(event, result) }
+  claim every event in steps { is_covered(event, result) }
 
   // The client is killed after each of its screens.
-  claim every number in 1..=clean.count(event => event is :screen(_, _)) {
-    result.has(:kill_after_screen(number))
+  claim every number in 1..=steps.count(event => event is :screen(_, _)) {
+    result.any(
+      fault => fault is :kill_after_screen(planned) and planned == earlier_screens + number
+    )
   }
 
-  var faults = List<Fault>(), screens = 0
-  for event in clean {
+  var faults = List<Fault>(), screens = earlier_screens
+  for event in steps {
     if event is :message(message, _) {
       faults.append(faults_at_message(message.from, message.number))
     } else if event is :screen(_, _) {
@@ -194,6 +196,14 @@ pub fn plan(clean: [Event]) -> List<Fault> {
   }
 
   faults
+}
+
+// Given the record of this fault's own trial, lists the trials that add a second at a later step.
+pub fn Fault.follow_ups(self, events: [Event]) -> List<List<Fault>> {
+  found = @find_in(events, [self]) else return []
+  later_steps = events[found + 1..].filter(event => event is not :message(_, :unheard | :released))
+  earlier_screens = events[..found + 1].count(event => event is :screen(_, _))
+  plan(later_steps, earlier_screens).map(second => [self, second])
 }
 
 spec fn is_covered(event: Event, faults: [Fault]) -> Bool {

@@ -83,3 +83,42 @@ test "a trial's name is read back as its faults, unless two are at one step" {
     }
   }
 }
+
+fn met(from: Side, number: Int, fate: Fate) -> Event {
+  :message(Message { from, number, text: [] }, fate)
+}
+
+fn follow_up_names(first: Fault, events: [Event]) -> Text {
+  first.follow_ups(events).map(faults => trial_name(faults)).join(" ")
+}
+
+test "a follow-up is at a later step, and not at a late arrival or an unheard message" {
+  screen: Event = :screen(:unknown, [])
+  events: List<Event> = [
+    screen,
+    message(:client, 1),
+    met(:server, 1, :held),
+    screen,
+    message(:client, 2),
+    met(:server, 1, each(Fate.released, Fate.unheard)),
+    met(:server, 2, :unheard),
+  ]
+  expect follow_up_names(:message(:hold, :server, 1), events)
+    == "hold:s1+kill-after:screen2 hold:s1+lose:c2 hold:s1+double:c2 hold:s1+delay:c2 "
+      + "hold:s1+hold:c2 hold:s1+kill-before:c2 hold:s1+kill-after:c2"
+  expect follow_up_names(:message(each(Mishap.all), :server, 2), events) == ""
+}
+
+test "a kill is followed up after the restart, and its client's last lines keep their numbers" {
+  screen: Event = :screen(:unknown, [])
+  events: List<Event> = [
+    message(:server, 1),
+    screen,
+    :client_killed,
+    met(:client, 1, :died_with_client),
+    :client_restarted,
+    screen,
+  ]
+  expect follow_up_names(:message(:kill_after, :server, 1), events)
+    == "kill-after:s1+kill-after:screen2"
+}

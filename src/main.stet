@@ -5,7 +5,7 @@
 import cli
 import io
 import sockets
-import ./fault
+import ./fault { Fault }
 import ./rehearsal { Scope }
 import ./relay { Timing }
 import ./trial
@@ -15,6 +15,7 @@ import ./verdict { Grade, gave_up_on_client, is_server_heard }
 data Options {
   client: Text,  // the payment client, as a line for the shell
   server: Text,  // the pretend server, as a line for the shell
+  faults: cli.AnyText?,  // the most disturbances in one trial, 1 or 2 (1 by default)
   only: List<cli.AnyText>,  // run just this disturbed trial, such as kill-before:s1+lose:c2
   patience: Time = 5s,  // the longest silence to wait through. Set it above the client's timeouts
   limit: Time = 1m,  // how long the client may go on in one trial
@@ -25,6 +26,7 @@ data Options {
 Options is cli.Cli {
   client as "--client COMMAND"
   server as "--server COMMAND"
+  faults as "--faults COUNT"
   only as "--only NAME"
   patience as "--patience DURATION"
   limit as "--limit DURATION"
@@ -37,14 +39,21 @@ type ByteCount = Int where it > 0, "has to be more than 0"
 
 // This isn't left to `cli.read`, whose messages never quote a value.
 fn choose_scope(options: Options) -> Scope {
-  if options.only.is_empty() { return :single_faults }
-  :only(
-    options.only.map(
-      name => fault.parse_trial_name(name.text()) else fail cli.invalid(
-        "rehearse",
-        "--only {name.text()} has to name one disturbance, or two at different steps",
-      )
-    )
+  count = options.faults?.text() else "1"
+  whole: Scope = match count {
+    "1" => :single_faults
+    "2" => :with_follow_ups
+    else => fail cli.invalid("rehearse", "--faults has to be 1 or 2, not {count}")
+  }
+
+  if options.only.is_empty() { return whole }
+  :only(options.only.map(name => read_trial_name(name.text())))
+}
+
+fn read_trial_name(name: Str) -> List<Fault> {
+  fault.parse_trial_name(name) else fail cli.invalid(
+    "rehearse",
+    "--only has to name one disturbance, or two at different steps, not {name}",
   )
 }
 

@@ -669,3 +669,142 @@ test "a name that isn't a disturbed trial's is quoted and refused, before anythi
     expect Exec.calls.is_empty()
   })
 }
+
+// Charges for the first request, and never replies.
+const silent_server: List<ScriptStep> = [
+  :read_until("pay k\n"),
+  :stdout("@charge k\n"),
+  :read_to_end,
+]
+
+const unsure_client: List<ScriptStep> = [
+  :stdout("pay k\n"),
+  :sleep(50ms),
+  :stdout("@screen unknown\n"),
+  :sleep(50ms),
+]
+
+test "--faults 2 follows up each disturbed trial, at each of its later steps" {
+  with_programs(unsure_client, silent_server, () => {
+    ran = run_command("{programs} --faults 2")
+    expect ran.exit_code == 0
+    expect ran.stdout == """
+      pass  clean              1 charge, shows unknown
+      pass  clean-again        1 charge, shows unknown
+      pass  lose:c1            0 charges, shows unknown; c1 lost
+      pass  double:c1          1 charge, shows unknown; c1 doubled
+      pass  delay:c1           1 charge, shows unknown; c1 held back; c1 arrives late
+      pass  hold:c1            1 charge, shows unknown; c1 held back; c1 arrives late
+      pass  kill-before:c1     1 charge, shows unknown; c1 dies with the client; client restarted
+      pass  kill-after:c1      1 charge, shows unknown; client restarted
+      pass  kill-after:screen1 1 charge, shows unknown; client restarted
+      pass  lose:c1+kill-after:screen1 1 charge, shows unknown; c1 lost; client restarted
+      pass  double:c1+kill-after:screen1 1 charge, shows unknown; c1 doubled; client restarted
+      pass  delay:c1+kill-after:screen1 1 charge, shows unknown; c1 held back; client restarted; c1 arrives late
+      pass  hold:c1+kill-after:screen1 1 charge, shows unknown; c1 held back; client restarted; c1 arrives late
+      pass  kill-before:c1+lose:c2 0 charges, shows unknown; c1 dies with the client; client restarted; c2 lost
+      pass  kill-before:c1+double:c2 1 charge, shows unknown; c1 dies with the client; client restarted; c2 doubled
+      pass  kill-before:c1+delay:c2 1 charge, shows unknown; c1 dies with the client; client restarted; c2 held back; c2 arrives late
+      pass  kill-before:c1+hold:c2 1 charge, shows unknown; c1 dies with the client; client restarted; c2 held back; c2 arrives late
+      pass  kill-before:c1+kill-before:c2 1 charge, shows unknown; c1 dies with the client; client restarted; c2 dies with the client; client restarted
+      pass  kill-before:c1+kill-after:c2 1 charge, shows unknown; c1 dies with the client; client restarted; client restarted
+      pass  kill-before:c1+kill-after:screen1 1 charge, shows unknown; c1 dies with the client; client restarted; client restarted
+      pass  kill-after:c1+lose:c2 1 charge, shows unknown; client restarted; c2 lost
+      pass  kill-after:c1+double:c2 1 charge, shows unknown; client restarted; c2 doubled
+      pass  kill-after:c1+delay:c2 1 charge, shows unknown; client restarted; c2 held back; c2 arrives late
+      pass  kill-after:c1+hold:c2 1 charge, shows unknown; client restarted; c2 held back; c2 arrives late
+      pass  kill-after:c1+kill-before:c2 1 charge, shows unknown; client restarted; c2 dies with the client; client restarted
+      pass  kill-after:c1+kill-after:c2 1 charge, shows unknown; client restarted; client restarted
+      pass  kill-after:c1+kill-after:screen1 1 charge, shows unknown; client restarted; client restarted
+      pass  kill-after:screen1+lose:c2 1 charge, shows unknown; client restarted; c2 lost
+      pass  kill-after:screen1+double:c2 1 charge, shows unknown; client restarted; c2 doubled
+      pass  kill-after:screen1+delay:c2 1 charge, shows unknown; client restarted; c2 held back; c2 arrives late
+      pass  kill-after:screen1+hold:c2 1 charge, shows unknown; client restarted; c2 held back; c2 arrives late
+      pass  kill-after:screen1+kill-before:c2 1 charge, shows unknown; client restarted; c2 dies with the client; client restarted
+      pass  kill-after:screen1+kill-after:c2 1 charge, shows unknown; client restarted; client restarted
+      pass  kill-after:screen1+kill-after:screen2 1 charge, shows unknown; client restarted; client restarted
+      34 trials: 34 passed, 0 failed, 0 inconclusive
+
+      """
+  })
+}
+
+test "a trial that failed isn't followed up, and a follow-up can fail" {
+  restart: List<ScriptStep> = [:sleep(50ms), :stdout("@screen paid\n"), :sleep(50ms)]
+  with_programs(unsure_client, silent_server, () => {
+    for restarts in [0, 0, 0, 0, 0, 0, 1, 1, 1, 1, 1, 1, 1, 2, 2] {
+      script_next_clients(1, unsure_client)
+      script_next_clients(restarts, restart)
+    }
+
+    ran = run_command("{programs} --faults 2")
+    expect ran.exit_code == 1
+    expect ran.stdout == """
+      pass  clean              1 charge, shows unknown
+      pass  clean-again        1 charge, shows unknown
+      pass  lose:c1            0 charges, shows unknown; c1 lost
+      pass  double:c1          1 charge, shows unknown; c1 doubled
+      pass  delay:c1           1 charge, shows unknown; c1 held back; c1 arrives late
+      pass  hold:c1            1 charge, shows unknown; c1 held back; c1 arrives late
+      FAIL  kill-before:c1     0 charges, shows paid; c1 dies with the client; client restarted
+          ! The customer was told that the payment went through, but wasn't charged.
+          c1   client -> server: pay k  [DIES WITH THE CLIENT]
+               the client is KILLED
+               the client is started again
+               SCREEN paid
+               the client exits
+               the server's input is closed
+               the server exits
+
+      pass  kill-after:c1      1 charge, shows paid; client restarted
+      pass  kill-after:screen1 1 charge, shows paid; client restarted
+      FAIL  lose:c1+kill-after:screen1 0 charges, shows paid; c1 lost; client restarted
+          ! The customer was told that the payment went through, but wasn't charged.
+          c1   client -> server: pay k  [LOST]
+               SCREEN unknown
+               the client is KILLED
+               the client is started again
+               SCREEN paid
+               the client exits
+               the server's input is closed
+               the server exits
+
+      pass  double:c1+kill-after:screen1 1 charge, shows paid; c1 doubled; client restarted
+      pass  delay:c1+kill-after:screen1 1 charge, shows paid; c1 held back; client restarted; c1 arrives late
+      pass  hold:c1+kill-after:screen1 1 charge, shows paid; c1 held back; client restarted; c1 arrives late
+      pass  kill-after:c1+kill-after:screen1 1 charge, shows paid; client restarted; client restarted
+      pass  kill-after:screen1+kill-after:screen2 1 charge, shows paid; client restarted; client restarted
+      15 trials: 13 passed, 2 failed, 0 inconclusive
+
+      """
+  })
+}
+
+test "a trial that couldn't be judged isn't followed up" {
+  with_programs(unsure_client, silent_server, () => {
+    script_next_clients(2, unsure_client)
+    script_next_clients(1, unsure_client + [:sleep(1h)])
+    ran = run_command("{programs} --faults 2")
+    expect ran.exit_code == 2 and trials_marked("????", ran.stdout) == "lose:c1"
+    expect not ran.stdout.contains("lose:c1+")
+    expect ran.stdout.ends_with("33 trials: 32 passed, 0 failed, 1 inconclusive\n")
+  })
+}
+
+test "--faults 1 is the default, and --faults adds nothing to --only" {
+  with_programs(unsure_client, silent_server, () => {
+    expect run_command("{programs} --faults 1") == run_command(programs)
+    expect run_command("{programs} --faults 2 --only lose:c1")
+      == run_command("{programs} --only lose:c1")
+  })
+}
+
+test "any other --faults is quoted and refused, before anything runs" {
+  count = each("0", "3", "-1", "02", "2.0", "two")
+  rest = each("", " --only lose:c1")
+  with_programs(unsure_client, silent_server, () => {
+    ran = run_command("{programs} --faults {count}{rest}")
+    expect ran.exit_code == 2 and ran.stdout == "" and ran.stderr.contains(count)
+    expect Exec.calls.is_empty()
+  })
+}

@@ -7,7 +7,7 @@ import ./trial { Setup }
 import ./verdict { Grade, Verdict }
 
 // Which trials come after the two clean ones.
-pub type Scope = single_faults | only(trials: List<List<Fault>>)
+pub type Scope = single_faults | with_follow_ups | only(trials: List<List<Fault>>)
 
 type Rehearsal { setup: read Setup, is_verbose: Bool, grades: List<Grade> = [], cut_offs: Int = 0 }
 
@@ -39,6 +39,7 @@ pub fn run(setup: Setup, scope: Scope, is_verbose: Bool) -> List<Grade> {
   if rehearsal.learn() is some(clean) {
     match scope {
       :single_faults => rehearsal.run_each(fault.plan(clean).map(planned => [planned]))
+      :with_follow_ups => rehearsal.run_and_follow_up(fault.plan(clean))
       :only(named) => rehearsal.run_each(named)
     }
   }
@@ -78,11 +79,25 @@ fn Rehearsal.learn(edit self) -> List<Event>? {
   if second_verdict.doubts.is_empty() { first } else { none }
 }
 
-fn Rehearsal.run_each(edit self, trials: [List<Fault>]) {
-  for faults in trials {
-    events = trial.run(@setup, faults)
-    @announce(fault.trial_name(faults), events, verdict.judge(events, faults))
+fn Rehearsal.run_and_follow_up(edit self, planned: [Fault]) {
+  var follow_ups = List<List<Fault>>()
+  for first in planned {
+    if @run_one([first]) is some(events) { follow_ups.append(first.follow_ups(events)) }
   }
+
+  @run_each(follow_ups)
+}
+
+fn Rehearsal.run_each(edit self, trials: [List<Fault>]) {
+  for faults in trials { _ = @run_one(faults) }
+}
+
+// Returns the trial's record if it passed.
+fn Rehearsal.run_one(edit self, faults: [Fault]) -> List<Event>? {
+  events = trial.run(@setup, faults)
+  judged = verdict.judge(events, faults)
+  @announce(fault.trial_name(faults), events, judged)
+  if judged.grade() is :passed { events } else { none }
 }
 
 fn Rehearsal.announce(edit self, name: Str, events: [Event], judged: Verdict) {
