@@ -14,6 +14,9 @@ pub table Mishap | word: Str     | fate: Fate        | kills: Bool {
 // One thing that goes wrong in a trial. Screens are numbered from 1, as messages are.
 pub type Fault = message(Mishap, from: Side, number: Int) | kill_after_screen(number: Int)
 
+// All that goes wrong in a disturbed trial.
+pub type Faults = List<Fault> where 1 <= it.size <= 2
+
 // Returns the name of the trial that has these faults, such as "kill-before:s1+lose:c2".
 pub fn trial_name(faults: [Fault]) -> Text { faults.map(fault => fault.label()).join("+") }
 
@@ -30,9 +33,7 @@ fn Fault.step_name(self) -> Text {
 }
 
 // Returns none unless the name is that of one fault, or of two at different steps.
-pub fn parse_trial_name(name: Str) -> List<Fault>? {
-  claim if result is some(faults) { 1 <= faults.size <= 2 }
-
+pub fn parse_trial_name(name: Str) -> Faults? {
   (label, rest) = name.cut('+')
   first = try parse_label(label)
   second = try parse_label(rest else return [first])
@@ -142,7 +143,21 @@ spec fn is_disturbed(fault: Fault, event: Event) -> Bool {
       | (_, :unheard)
 }
 
-// One kill can't count for two faults.
+// A client that was only started again once never passes for one that was killed twice.
+pub proof fn two_kills_need_two_restarts(first: Fault, second: Fault, events: [Event]) {
+  require first != second and first.kills() and second.kills()
+  require every fault in [first, second] {
+    has_happened(fault, [first, second], events)
+      and events.all(event => not is_disturbed(fault, event))
+  }
+
+  claim any one in 0..events.size {
+    any other in 0..one {
+      events[one] is :client_restarted and events[other] is :client_restarted
+    }
+  }
+}
+
 spec fn begins_kill(fault: Fault, faults: [Fault], events: [Event], at: Int) -> Bool {
   is_kill_step(fault, events, at) and not is_being_killed(faults, events, at)
 }
@@ -179,10 +194,9 @@ pub fn plan(steps: [Event], earlier_screens: Int = 0) -> List<Fault> {
   claim every event in steps { is_covered(event, result) }
 
   // The client is killed after each of its screens.
-  claim every number in 1..=steps.count(event => event is :screen(_, _)) {
-    result.any(
-      fault => fault is :kill_after_screen(planned) and planned == earlier_screens + number
-    )
+  claim every number in earlier_screens + 1
+      ..=earlier_screens + steps.count(event => event is :screen(_, _)) {
+    result.any(fault => fault is :kill_after_screen(planned) and planned == number)
   }
 
   var faults = List<Fault>(), screens = earlier_screens
@@ -199,11 +213,64 @@ pub fn plan(steps: [Event], earlier_screens: Int = 0) -> List<Fault> {
 }
 
 // Given the record of this fault's own trial, lists the trials that add a second at a later step.
-pub fn Fault.follow_ups(self, events: [Event]) -> List<List<Fault>> {
+pub fn Fault.follow_ups(self, events: [Event]) -> List<Faults> {
+  // Each later message meets every mishap, and each later screen has its kill.
+  claim every found in 0..events.size {
+    if is_shown_at(self, [self], events, found) {
+      every at in found + 1..events.size { is_followed_up(self, events, at, result) }
+    }
+  }
+
+  claim every faults in result { faults is [first, _] and first == self }
+
   found = @find_in(events, [self]) else return []
   later_steps = events[found + 1..].filter(event => event is not :message(_, :unheard | :released))
   earlier_screens = events[..found + 1].count(event => event is :screen(_, _))
-  plan(later_steps, earlier_screens).map(second => [self, second])
+  seconds = plan(later_steps, earlier_screens)
+  trials: List<Faults> = seconds.map(second => [self, second])
+  prove every second in seconds { trials.has([self, second]) }
+  prove every at in found + 1..events.size {
+    if events[at] is not :message(_, :unheard | :released) { later_steps.has(events[at]) }
+  } by {
+    prove events[found + 1..][at - found - 1] == events[at]
+  }
+
+  prove later_steps.count(event => event is :screen(_, _))
+    == events[found + 1..].count(event => event is :screen(_, _))
+  prove earlier_screens + later_steps.count(event => event is :screen(_, _))
+    == events.count(event => event is :screen(_, _))
+  prove every at in found + 1..events.size {
+    if events[at] is :screen(_, _) {
+      earlier_screens
+        <= events[..at].count(event => event is :screen(_, _))
+        < events.count(event => event is :screen(_, _))
+    }
+  }
+
+  prove every at in found + 1..events.size {
+    if events[at] is :screen(_, _) { is_followed_up(self, events, at, trials) }
+  } by {
+    number = events[..at].count(earlier => earlier is :screen(_, _)) + 1
+    prove seconds.any(fault => fault is :kill_after_screen(planned) and planned == number)
+    prove seconds.has(:kill_after_screen(number))
+    prove trials.has([self, :kill_after_screen(number)])
+  }
+
+  trials
+}
+
+spec fn is_followed_up(first: Fault, events: [Event], at: Int, trials: [Faults]) -> Bool {
+  match events.get(at) {
+    some(:message(_, :unheard | :released)) => true
+    some(:message(message, _)) => every mishap: Mishap {
+      trials.has([first, :message(mishap, message.from, message.number)])
+    }
+    some(:screen(_, _)) => any faults in trials {
+      faults is [_, :kill_after_screen(number)]
+        and number == events[..at].count(earlier => earlier is :screen(_, _)) + 1
+    }
+    else => true
+  }
 }
 
 spec fn is_covered(event: Event, faults: [Fault]) -> Bool {

@@ -5,11 +5,11 @@
 import cli
 import io
 import sockets
-import ./fault { Fault }
+import ./fault { Faults }
 import ./rehearsal { Scope }
 import ./relay { Timing }
 import ./trial
-import ./verdict { Grade, gave_up_on_client, is_server_heard }
+import ./verdict { Grade, gave_up_on_client }
 
 // Rehearses a payment over a bad signal, to see whether the customer is told the truth.
 data Options {
@@ -39,6 +39,11 @@ type ByteCount = Int where it > 0, "has to be more than 0"
 
 // This isn't left to `cli.read`, whose messages never quote a value.
 fn choose_scope(options: Options) -> Scope {
+  claim if succeeds { (result is :only(_)) == not options.only.is_empty() }
+  claim if succeeds and options.only.is_empty() {
+    (result is :with_follow_ups) == (options.faults is some(given) and given.text() == "2")
+  }
+
   count = options.faults?.text() else "1"
   whole: Scope = match count {
     "1" => :single_faults
@@ -50,7 +55,7 @@ fn choose_scope(options: Options) -> Scope {
   :only(options.only.map(name => read_trial_name(name.text())))
 }
 
-fn read_trial_name(name: Str) -> List<Fault> {
+fn read_trial_name(name: Str) -> Faults {
   fault.parse_trial_name(name) else fail cli.invalid(
     "rehearse",
     "--only has to name one disturbance, or two at different steps, not {name}",
@@ -69,9 +74,16 @@ fn rehearse(options: Options, scope: Scope) -> u8 {
   }
 
   // Nor is it 0 if the client heard none of the server's messages in a clean trial.
-  claim if succeeds and result == 0 {
-    every trial.run(_, faults) returned events { not faults.is_empty() or is_server_heard(events) }
+  claim if succeeds and result == 0 { rehearsal.are_clean_trials_heard() }
+
+  // With --faults 2, it's only 0 if every follow-up was run and passed.
+  claim if succeeds and result == 0 and scope is :with_follow_ups {
+    rehearsal.are_all_followed_up() and every trial.run(_, faults) returned events {
+      verdict.judge(events, faults).grade() is :passed
+    }
   }
+
+  claim before rehearsal.run(_, given, _) { given == scope }
 
   setup = trial.Setup {
     client: options.client,
@@ -94,6 +106,9 @@ fn main() -> u8 {
   // A rehearsal that breaks off isn't reported as passed, and one that ends sets the exit code.
   claim if rehearse failed _ { result != 0 }
   claim every rehearse(_, _) returned code { result == code }
+
+  // It has the scope that the options ask for.
+  claim before rehearse(given, chosen) { choose_scope(given) returned chosen }
 
   options = cli.read<Options>("rehearse") catch e { return cli.report(e) }
   scope = choose_scope(options) catch e { return cli.report(e) }

@@ -14,7 +14,7 @@ pub spec fn is_allowed(event: Event, faults: [Fault]) -> Bool {
   }
 }
 
-spec fn names(faults: [Fault], mishap: Mishap, message: Message) -> Bool {
+pub spec fn names(faults: [Fault], mishap: Mishap, message: Message) -> Bool {
   faults.has(:message(mishap, message.from, message.number))
 }
 
@@ -26,7 +26,10 @@ pub spec fn has_kill(faults: [Fault]) -> Bool { faults.any(fault => is_kill(faul
 
 pub spec fn is_as_named(event: Event, faults: [Fault]) -> Bool {
   :message(message, fate) = event else return true
-  if Mishap.all.all(mishap => not names(faults, mishap, message)) { return true }
+  if Mishap.all.all(mishap => not names(faults, mishap, message)) {
+    return fate is :delivered | :unheard
+  }
+
   match fate {
     :lost => names(faults, :lose, message)
     :doubled => names(faults, :double, message)
@@ -37,8 +40,12 @@ pub spec fn is_as_named(event: Event, faults: [Fault]) -> Bool {
   }
 }
 
-pub spec fn has_step_before(faults: [Fault], events: [Event], end: Int) -> Bool {
-  any at in 0..end { is_step(faults, events, at) }
+// Whether, before this position, the client has been killed, and not been started again.
+pub spec fn was_killed_before(events: [Event], end: Int) -> Bool {
+  any at in 0..end {
+    events.get(at) is some(:client_killed)
+      and every later in at + 1..end { events.get(later) is not some(:client_restarted) }
+  }
 }
 
 // Whether, before this position, the side has exited or been stopped, and not been started again.

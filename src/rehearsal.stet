@@ -1,22 +1,23 @@
 // Learns the clean conversation, and then runs a trial for each way to disturb it.
 import io
-import ./fault { Fault }
+import ./fault { Fault, Faults }
 import ./record { Event }
 import ./report
 import ./trial { Setup }
-import ./verdict { Grade, Verdict }
+import ./verdict { Grade, Verdict, is_server_heard }
 
 // Which trials come after the two clean ones.
-pub type Scope = single_faults | with_follow_ups | only(trials: List<List<Fault>>)
+pub type Scope = single_faults | with_follow_ups | only(trials: List<Faults>)
 
 type Rehearsal { setup: read Setup, is_verbose: Bool, grades: List<Grade> = [], cut_offs: Int = 0 }
 
 // Prints each trial as it ends, and returns all their grades.
 pub fn run(setup: Setup, scope: Scope, is_verbose: Bool) -> List<Grade> {
   // Each trial is judged against the faults that it was run with, and its grade is counted.
-  claim if succeeds {
-    every trial.run(_, planned) returned events { is_counted(events, planned, result) }
-  }
+  claim if succeeds { are_all_counted(result) }
+
+  // A rehearsal only passes if the server was heard in its clean trials.
+  claim if succeeds and result.all(grade => grade is :passed) { are_clean_trials_heard() }
 
   // A whole rehearsal only passes if it has run the whole plan for a clean conversation.
   claim if succeeds and result.all(grade => grade is :passed) and scope is not :only(_) {
@@ -24,6 +25,11 @@ pub fn run(setup: Setup, scope: Scope, is_verbose: Bool) -> List<Grade> {
       undisturbed.is_empty()
         and every planned in fault.plan(clean) { trial.run(faults: [planned]) returned _ }
     }
+  }
+
+  // If it's to follow them up, it has also run every follow-up of each of those trials.
+  claim if succeeds and result.all(grade => grade is :passed) and scope is :with_follow_ups {
+    are_all_followed_up()
   }
 
   // Any other only passes if it has run each trial that's named, and it disturbs no others.
@@ -53,6 +59,23 @@ pub fn run(setup: Setup, scope: Scope, is_verbose: Bool) -> List<Grade> {
   rehearsal.grades
 }
 
+// Whether each trial with one fault has had all the follow-ups that its own record calls for.
+pub spec fn are_all_followed_up() -> Bool {
+  every trial.run(_, planned) returned events {
+    if planned is [first] {
+      every faults in first.follow_ups(events) { trial.run(faults: faults) returned _ }
+    }
+  }
+}
+
+pub spec fn are_clean_trials_heard() -> Bool {
+  every trial.run(_, faults) returned events { not faults.is_empty() or is_server_heard(events) }
+}
+
+spec fn are_all_counted(grades: [Grade]) -> Bool {
+  every trial.run(_, planned) returned events { is_counted(events, planned, grades) }
+}
+
 // Whether the grades show that this trial failed or couldn't be judged, if it did.
 spec fn is_counted(events: [Event], planned: [Fault], grades: [Grade]) -> Bool {
   grade = verdict.judge(events, planned).grade()
@@ -64,9 +87,8 @@ spec fn is_counted(events: [Event], planned: [Fault], grades: [Grade]) -> Bool {
 fn Rehearsal.learn(edit self) -> List<Event>? {
   claim if succeeds and result is some(clean) { trial.run(faults: []) returned clean }
   claim if succeeds and result is none { @grades.any(grade => grade is not :passed) }
-  claim if succeeds {
-    every trial.run(_, planned) returned events { is_counted(events, planned, @grades) }
-  }
+  claim if succeeds { are_all_counted(@grades) }
+  claim if succeeds and result is not none { are_clean_trials_heard() }
 
   first = trial.run(@setup, [])
   first_verdict = verdict.judge_clean(first, none)
@@ -80,16 +102,52 @@ fn Rehearsal.learn(edit self) -> List<Event>? {
 }
 
 fn Rehearsal.run_and_follow_up(edit self, planned: [Fault]) {
-  var follow_ups = List<List<Fault>>()
-  for first in planned {
+  claim if succeeds {
+    @grades.starts_with(old @grades) and are_all_counted(@grades)
+  }
+
+  claim if succeeds {
+    every first in planned { trial.run(faults: [first]) returned _ }
+  }
+
+  claim if succeeds and @grades.all(grade => grade is :passed) { are_all_followed_up() }
+  claim every trial.run(_, tried) returned _ { not tried.is_empty() }
+
+  var follow_ups = List<Faults>()
+  for at, first in planned {
+    invariant @grades.starts_with(old @grades) and are_all_counted(@grades)
+    invariant every done in planned[..at] { trial.run(faults: [done]) returned _ }
+    invariant every faults in follow_ups { faults.size == 2 }
+    invariant every trial.run(_, tried) returned record {
+      tried is [done]
+        and (not @grades.all(grade => grade is :passed)
+          or every faults in done.follow_ups(record) { follow_ups.has(faults) })
+    }
+
     if @run_one([first]) is some(events) { follow_ups.append(first.follow_ups(events)) }
   }
 
   @run_each(follow_ups)
 }
 
-fn Rehearsal.run_each(edit self, trials: [List<Fault>]) {
-  for faults in trials { _ = @run_one(faults) }
+fn Rehearsal.run_each(edit self, trials: [Faults]) {
+  claim if succeeds {
+    @grades.starts_with(old @grades) and are_all_counted(@grades)
+  }
+
+  claim if succeeds {
+    every faults in trials { trial.run(faults: faults) returned _ }
+  }
+
+  claim every trial.run(_, tried) returned _ { trials.has(tried) }
+
+  for at, faults in trials {
+    invariant @grades.starts_with(old @grades) and are_all_counted(@grades)
+    invariant every done in trials[..at] { trial.run(faults: done) returned _ }
+    invariant every trial.run(_, tried) returned _ { trials.has(tried) }
+
+    _ = @run_one(faults)
+  }
 }
 
 // Returns the trial's record if it passed.

@@ -5,7 +5,8 @@ import ./fault { Fault, find_mishap, is_being_killed, is_step }
 import ./protocol
 import ./record { Event, Exit, Fate, Message, Side, StopReason }
 import ./record_rules {
-  has_gone_before, has_kill, has_step_before, is_allowed, is_as_named, is_kill, is_record_of,
+  has_gone_before, has_kill, is_allowed, is_as_named, is_kill, is_record_of, names,
+  was_killed_before,
 }
 
 pub data Timing {
@@ -65,10 +66,13 @@ pub type Relay {
   // A trial disturbs nothing but what its faults name.
   claim every event in @events { is_allowed(event, @faults) }
   claim every held in @held { is_allowed(:message(held.message, :held), @faults) }
+  claim every held in @held {
+    if held.is_delayed { names(@faults, :delay, held.message) }
+  }
   claim if @phase is :about_to_kill(_) | :killing { has_kill(@faults) }
 
-  // A message that a fault names doesn't slip through, though it may die with a client that's
-  // already being killed.
+  // A message that a fault names doesn't slip through, and any other is left alone. But either may
+  // die with a client that's already being killed.
   claim every at, event in @events {
     is_as_named(event, @faults)
       or (event is :message(Message { from: :client, .. }, :died_with_client)
@@ -88,28 +92,25 @@ pub type Relay {
       + (if @phase is :about_to_kill(_) | :killing { 1 } else { 0 })
     <= kills_reached(@faults, @client_messages, @server_messages, @screens)
 
-  // Neither happens before a step that a fault names.
+  // Neither happens until a kill's step has come, since the client was last started.
   claim every at, event in @events {
-    if event is :client_killed | :client_restarted { has_step_before(@faults, @events, at) }
-  }
-  claim if @phase is :about_to_kill(_) | :killing {
-    has_step_before(@faults, @events, @events.size)
+    if event is :client_killed | :client_restarted { is_being_killed(@faults, @events, at) }
   }
   claim @screens == @events.count(event => event is :screen(_, _))
 
   // The client is only started again once it has been killed, or has just exited by itself.
   claim every at, event in @events {
     if event is :client_restarted {
-      @events[..at].has(:client_killed) or @events.get(at - 1) is some(:exited(:client, _))
+      was_killed_before(@events, at) or @events.get(at - 1) is some(:exited(:client, _))
     }
   }
-  claim if @phase is :killing { @events.has(:client_killed) }
+  claim if @phase is :killing { was_killed_before(@events, @events.size) }
 
-  // Once the step has come, the client is killed, unless it has gone or the trial is abandoned.
+  // Once a step has come, the client is killed, unless it has gone or the trial is abandoned.
   claim every at in 0..@events.size {
     if is_step(@faults, @events, at) {
-      @phase is :about_to_kill(_)
-        or @events.any(event => event is :client_killed | :client_restarted | :abandoned)
+      @phase is :about_to_kill(_) | :killing
+        or (any later in at + 1..@events.size { @events[later] is :client_restarted | :abandoned })
         or has_gone_before(:client, @events, at)
     }
   }
@@ -143,6 +144,17 @@ spec fn Relay.has_recorded(self, from: Side, line: [u8], before: Relay) -> Bool 
       side => @messages_from(side)
         == before.messages_from(side) + if side == from and event is :message(_, _) { 1 } else { 0 }
     )
+}
+
+// Whether the phase and the counts of charges and messages are as they were `before`.
+spec fn Relay.has_same_progress(self, before: Relay) -> Bool {
+  @charges_heard() == before.charges_heard()
+    and @phase == before.phase
+    and Side.all.all(side => @messages_from(side) == before.messages_from(side))
+}
+
+spec fn Relay.is_new_kill_prompt(self, before: Relay, now: Duration) -> Bool {
+  @phase == before.phase or @phase is not :about_to_kill(time) or time == now + 100ms
 }
 
 spec fn Relay.is_lively(self, now: Duration) -> Bool {
@@ -197,10 +209,15 @@ pub fn Relay.hear(edit self, from: Side, take input: Input, now: Duration) {
     @events.get(old @events.size) is some(:exited(:client, recorded)) and recorded == exit
   }
 
-  // A kill never waits past a line of the client's, and isn't put off by anything else.
+  // A kill never waits past a line of the client's, and isn't put off by anything else. The
+  // client's exit ends one kill, and what the server sent meanwhile may then begin another.
   claim if from is :client and input is :line(_) { @phase is not :about_to_kill(_) }
   claim if @phase is :about_to_kill(time) {
-    if old @phase is :about_to_kill(due) { time == due } else { time == now + 100ms }
+    if old @phase is :about_to_kill(due) and not (from is :client and input is :exited(_)) {
+      time == due
+    } else {
+      time == now + 100ms
+    }
   }
 
   if from is :client { @hear_client(input, now) } else { @hear_server(input, now) }
@@ -280,6 +297,7 @@ fn Relay.hear_client(edit self, take input: Input, now: Duration) {
 
 fn Relay.hear_server(edit self, take input: Input, now: Duration) {
   claim @charges_heard() == (old self).charges_heard() + charges_in(:server, input)
+  claim @is_new_kill_prompt(old self, now)
 
   // Otherwise, which of its messages are lost would depend on how long the kill takes.
   if @is_client_dying() {
@@ -316,6 +334,14 @@ fn Relay.hear_line(edit self, from: Side, line: [u8], now: Duration) {
 
 fn Relay.pass_on(edit self, from: Side, take text: List<u8>, now: Duration) {
   proved require from is :client or not @is_client_dying()
+  claim @charges_heard() == (old self).charges_heard()
+  claim @events.get(old @events.size) is some(:message(sent, _))
+    and sent.from == from
+    and sent.number == @messages_from(from)
+    and sent.text == old text
+  claim @messages_from(from) == (old self).messages_from(from) + 1
+  claim @messages_from(from.peer()) == (old self).messages_from(from.peer())
+  claim @is_new_kill_prompt(old self, now)
 
   edit count = if from is :client { @client_messages } else { @server_messages }
   count += 1
@@ -328,29 +354,37 @@ fn Relay.pass_on(edit self, from: Side, take text: List<u8>, now: Duration) {
   mishap = find_mishap(@faults, message)
   fate: Fate = if @is_listening(from.peer()) { mishap?.fate else :delivered } else { :unheard }
   @events.push(:message(message, fate))
+  if mishap?.kills == true and fate is not :unheard and @phase is :talking {
+    @phase = :about_to_kill(now + reaction_time)
+  }
+
   match fate {
     :held => @held.push(Held { message, since: now, is_delayed: mishap == :delay })
     // If this message is unheard, a delayed one has nothing left to wait for either.
     :delivered | :doubled | :unheard => @release(:overtaken(from), now)
     :lost | :died_with_client | :released => {}
   }
-
-  if mishap?.kills == true and fate is not :unheard and @phase is :talking {
-    @phase = :about_to_kill(now + reaction_time)
-  }
 }
 
 // Lets go of each held message that this occasion frees, in the order that they were sent.
 fn Relay.release(edit self, occasion: Occasion, now: Duration) {
-  for held in replace(edit @held, []) {
-    if @is_freed(held, occasion, now) {
-      fate: Fate = if @is_listening(held.message.from.peer()) { :released } else { :unheard }
-      @events.push(:message(held.message, fate))
-      @last_release = now
-    } else {
-      @held.push(held)
-    }
+  proved require @phase is not :killing
+  claim @has_same_progress(old self)
+
+  while @held.find_where(held => @is_freed(held, occasion, now)) is some(at) {
+    invariant @has_same_progress(old self) and @events.starts_with(old @events)
+
+    @release_one(at, now)
   }
+}
+
+fn Relay.release_one(edit self, at: Int, now: Duration) {
+  proved require @phase is not :killing
+
+  Held { message, .. } = @held.remove(at)
+  fate: Fate = if @is_listening(message.from.peer()) { :released } else { :unheard }
+  @events.push(:message(message, fate))
+  @last_release = now
 }
 
 fn Relay.is_freed(self, held: Held, occasion: Occasion, now: Duration) -> Bool {
@@ -363,7 +397,7 @@ fn Relay.is_freed(self, held: Held, occasion: Occasion, now: Duration) -> Bool {
 
 fn Relay.is_listening(self, side: Side) -> Bool {
   match side {
-    :client => @phase is :talking
+    :client => @phase is :talking | :about_to_kill(_)
     :server => not @server_has_exited and @phase is not :over
   }
 }
@@ -387,6 +421,8 @@ fn Relay.kill_client(edit self) {
 fn Relay.restart_client(edit self, now: Duration) {
   proved require @is_client_dying()
   proved require @phase is :killing or @events.last() is some(:exited(:client, _))
+  claim @charges_heard() == (old self).charges_heard()
+  claim if @phase is :about_to_kill(time) { time == now + 100ms }
 
   postponed = replace(edit @postponed, [])
   @events.push(:client_restarted)
@@ -398,10 +434,12 @@ fn Relay.restart_client(edit self, now: Duration) {
 fn Relay.catch_up(edit self, postponed: [Input], now: Duration) {
   claim @charges_heard()
     == (old self).charges_heard() + postponed.sum(input => charges_in(:server, input))
+  claim @is_new_kill_prompt(old self, now)
 
   for at, input in postponed {
     invariant @charges_heard()
       == (old self).charges_heard() + postponed[..at].sum(done => charges_in(:server, done))
+    invariant @is_new_kill_prompt(old self, now)
 
     @hear_server(input, now)
   }
@@ -411,6 +449,8 @@ fn Relay.catch_up(edit self, postponed: [Input], now: Duration) {
 // chance to report a charge.
 fn Relay.finish(edit self, now: Duration) {
   proved require not @is_client_dying() and has_gone_before(:client, @events, @events.size)
+  claim @charges_heard() == (old self).charges_heard()
+  claim @phase is :finishing(_) | :over
 
   @phase = if @server_has_exited { :over } else { :finishing(now + @timing.patience) }
   @release(:client_gone, now)
