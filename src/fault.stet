@@ -231,29 +231,13 @@ pub fn Fault.follow_ups(self, events: [Event]) -> List<Faults> {
   prove every second in seconds { trials.has([self, second]) }
   prove every at in found + 1..events.size {
     if events[at] is not :message(_, :unheard | :released) { later_steps.has(events[at]) }
-  } by {
-    prove events[found + 1..][at - found - 1] == events[at]
-  }
-
-  prove later_steps.count(event => event is :screen(_, _))
-    == events[found + 1..].count(event => event is :screen(_, _))
-  prove earlier_screens + later_steps.count(event => event is :screen(_, _))
-    == events.count(event => event is :screen(_, _))
-  prove every at in found + 1..events.size {
-    if events[at] is :screen(_, _) {
-      earlier_screens
-        <= events[..at].count(event => event is :screen(_, _))
-        < events.count(event => event is :screen(_, _))
-    }
   }
 
   prove every at in found + 1..events.size {
     if events[at] is :screen(_, _) { is_followed_up(self, events, at, trials) }
   } by {
     number = events[..at].count(earlier => earlier is :screen(_, _)) + 1
-    prove seconds.any(fault => fault is :kill_after_screen(planned) and planned == number)
     prove seconds.has(:kill_after_screen(number))
-    prove trials.has([self, :kill_after_screen(number)])
   }
 
   trials

@@ -32,7 +32,7 @@ pub fn run(setup: Setup, scope: Scope, is_verbose: Bool) -> List<Grade> {
     are_all_followed_up()
   }
 
-  // Any other only passes if it has run each trial that's named, and it disturbs no others.
+  // A partial rehearsal only passes if it has run each named trial, and it disturbs no others.
   claim if succeeds and result.all(grade => grade is :passed) and scope is :only(named) {
     every planned in named { trial.run(faults: planned) returned _ }
   }
@@ -141,9 +141,7 @@ fn Rehearsal.run_each(edit self, trials: [Faults]) {
 
   claim every trial.run(_, tried) returned _ { trials.has(tried) }
 
-  for at, faults in trials {
-    invariant @grades.starts_with(old @grades) and are_all_counted(@grades)
-    invariant every done in trials[..at] { trial.run(faults: done) returned _ }
+  for faults in trials {
     invariant every trial.run(_, tried) returned _ { trials.has(tried) }
 
     _ = @run_one(faults)

@@ -439,7 +439,6 @@ fn Relay.catch_up(edit self, postponed: [Input], now: Duration) {
   for at, input in postponed {
     invariant @charges_heard()
       == (old self).charges_heard() + postponed[..at].sum(done => charges_in(:server, done))
-    invariant @is_new_kill_prompt(old self, now)
 
     @hear_server(input, now)
   }
