@@ -11,6 +11,13 @@ expect_failures delay:c1 hold:c1 kill-after:c1 lose:s1 delay:s1 hold:s1 kill-bef
   kill-after:s1 kill-after:screen1
 expect_text 'told that the payment failed, but was charged'
 
+# It takes two disturbances to make this one lie.
+expect_exit 0 "$PROGRAM" --client examples/impatient-client.sh --server examples/server.sh
+expect_text '15 trials: 15 passed'
+expect_exit 1 "$PROGRAM" --client examples/impatient-client.sh --server examples/server.sh \
+  --only lose:s1+lose:s2
+expect_failures lose:s1+lose:s2
+
 # A server that ignores the key charges for each copy and each retry.
 forgetful='while read -r _ key; do echo @charge; echo "ok $key"; done'
 expect_exit 1 "$PROGRAM" --client examples/careful-client.sh --server "$forgetful"
