@@ -1,10 +1,11 @@
 # Notes
 
 ## Open questions about the spec
-- **Does a late arrival break the silence that ends a hold?** Not here, since neither side has spoken.
-  So a held message can arrive just after a delayed one, before the first has been answered.
-- **Who gets a delayed reply that's overtaken at a kill,** as in `delay:s1+kill-after:s2`? Here it's
-  let go at once, by its own rule, so both replies go to the client that's about to be killed.
+- **May a link in `--client-state` lead out of the trial?** The ticket keeps every link's target, but
+  what a client saved through such a link would reach the next trial, against rule 6. So here it's
+  refused, even if the client would only read it, or its target doesn't exist yet.
+- **Is "an empty FOLDER" a folder with nothing in it, or `--client-state ""`?** Here both are the same
+  as leaving the option out. So an unset shell variable rehearses an empty phone, with no warning.
 
 ## Rules that must always hold
 1. If the customer is charged twice, the trial fails.
@@ -22,6 +23,8 @@
     it disturbs nothing else.
 11. With `--faults 2` and no `--only`, exit code 0 means that every follow-up was run and passed.
 12. However often the client is killed, each charge is counted exactly once.
+13. A restarted client finds its state just as it left it.
+14. Without `--client-state`, the client first starts with an empty `$STATE_DIR`. The server always does.
 
 ## Other rules
 - "Failed" with a charge fails the trial, even if the client later shows "paid", unless its last word
@@ -60,6 +63,10 @@
 - An exit that's followed by a restart frees no held message, even if the kill came too late.
 - A doubled message overtakes a delayed one, and a late arrival doesn't. If the sender's next message
   is unheard, the delayed one is recorded as unheard right behind it.
+- A late arrival doesn't break the silence that ends a hold. So a held message can arrive just after a
+  delayed one, before the first has been answered.
+- A delayed reply that's overtaken at a kill is let go at once. So in `delay:s1+kill-after:s2`, both
+  replies go to the client that's about to be killed.
 - `--only` takes a name just as the report would spell it, so `lose:c01` is refused. Its two
   disturbances may be in either order, and a name that's given twice is run twice.
 - With `--only`, the report says that the rehearsal wasn't whole even if a clean trial stopped it.
@@ -68,6 +75,14 @@
 - A kill takes all of the client's descendants. One that has left its process group, as under `setsid`,
   dies a moment after the rest, and may notice. When either program exits, so do those it left behind.
 - Each program's `$TMPDIR` is its `$STATE_DIR`.
+- The `--client-state` folder is read once, before any trial, so later changes to it reach no trial.
+  FOLDER itself may be a link to a folder.
+- The copy doesn't keep owners, times, ACLs or extended attributes, and hard links become separate
+  files. `$STATE_DIR` itself doesn't take FOLDER's permissions.
+- A link leads out of the trial if, followed through the copy's other links, it comes to an absolute
+  target other than `/dev/null`, or climbs two levels above `$STATE_DIR`. One level above is the
+  trial's own folder, so `../x` is kept, though it doesn't lead to what's beside FOLDER. So is any
+  other link that dangles or loops.
 - Messages are relayed byte for byte, and a last line with no line break is given one. In the report,
   control characters and invalid UTF-8 are shown as U+FFFD.
 - If a program is killed partway through a line, the line is shown as cut short, and is neither passed
