@@ -412,6 +412,20 @@ test "a kill neither frees nor destroys a held message, even if it comes too lat
   expect relay.late_arrivals() == [1]
 }
 
+test "a delayed reply that's overtaken at a kill goes to the client that's about to be killed" {
+  var relay = after_two_messages(:server, :delay, :kill_after)
+  relay.tick(2s)
+  relay.client_dies(2s)
+  expect relay.events is [_, _, :message(_, :released), :client_killed, :client_restarted]
+}
+
+test "a late arrival doesn't break the silence that ends a hold" {
+  var relay = after_two_messages(each(Side.all), :hold, :delay)
+  relay.say(:client, "@screen unknown", 1.5s)
+  relay.tick(6s)
+  expect relay.late_arrivals() == [2] and relay.deadline() == 6.5s
+}
+
 test "a delay that runs out during a kill ends after the restart" {
   var relay = after_two_messages(each(Side.all), :delay, :kill_before)
   for now in [5s, 6s] { relay.tick(now) }
