@@ -1,0 +1,104 @@
+// What a saved folder held when the rehearsal began. It's kept in memory, where no trial can change
+// what the next one starts with.
+import error
+import file_details
+import io
+import system
+import tasks
+import unix { FileControl }
+
+// A folder comes before the entries in it.
+pub type Snapshot { entries: List<Entry> }
+
+// An entry whose origin is phone/accounts/ann, in the saved folder phone, is named accounts/ann.
+type Entry { origin: Text, name: Text, mode: Mode, content: Content }
+type Mode = Int where 0 <= it <= 0o7777
+type Content = folder | file(bytes: List<u8>) | link(target: List<u8>)
+
+pub fn Snapshot.empty() -> Snapshot { Snapshot { entries: [] } }
+
+pub fn Snapshot.load(path: Path) -> Snapshot {
+  saved = io.Folder.open_to_read(path)
+  entries = saved.walk(enter: _ => true).map(found => read_entry(saved, found.name))
+  Snapshot { entries }
+}
+
+fn read_entry(saved: io.Folder, name: Str) -> Entry {
+  stop_if_interrupted()
+  details = file_details.metadata_in(saved, name) else fail saved.error(name, :missing)
+  content: Content = match details.kind {
+    :folder => :folder
+    :file => :file(saved.read(name))
+    :link => :link(file_details.link_target_in(saved, name))
+    else => fail error.other("{saved.name_of(name)} isn't a file, a folder or a link")
+  }
+
+  Entry { origin: saved.name_of(name), name, mode: details.mode, content }
+}
+
+// Fills an empty folder, and calls `work`. However that ends, the folder can then be removed.
+pub fn Snapshot.with_copy_in<R, E>(self, path: Path, work: fn() -> R fails E) -> R {
+  if @entries.is_empty() { return work() }
+
+  state = io.Folder.open_to_edit(path)
+  done = {
+    @copy_into(state)
+    work()
+  } catch e {
+    unlock_folders(state)
+    fail e
+  }
+
+  unlock_folders(state)
+  done
+}
+
+fn Snapshot.copy_into(self, state: io.Folder) {
+  for entry in @entries {
+    stop_if_interrupted()
+    entry.create_in(state) catch e { fail entry.copy_error(e) }
+  }
+
+  // A folder's own mode may shut the rig out, so it's set after everything in it.
+  for entry in reverse @entries {
+    if entry.content is :link(_) { continue }
+    file_details.set_metadata(state, entry.name, mode: entry.mode) catch e {
+      fail entry.copy_error(e)
+    }
+  }
+}
+
+fn Entry.create_in(self, state: io.Folder) {
+  match @content {
+    :folder => state.make_folders(@name, durable: false)
+    :file(bytes) => {
+      file = state.create_new(@name, replacing: none)
+      file.add(bytes)
+      file.close()
+    }
+    // The usual calls refuse some targets, such as a/./b and a/../b.
+    :link(target) => state.with_parent(@name, (parent, name) => {
+      made = FileControl.any_link_in(target, parent.handle, system.raw_name_bytes(name))
+      if made is :failed(reason) { fail reason }
+    })
+  }
+}
+
+fn Entry.copy_error(self, cause: io.Error) -> error.Error {
+  error.other("can't copy {@origin}: {cause}")
+}
+
+// Only root can empty a read-only folder. The client may have moved one, so this looks at them all.
+// A failure is ignored, since the removal reports whatever it has to leave.
+fn unlock_folders(state: io.Folder) {
+  tasks.uncanceled(forever, () => {
+    _ = state.walk(enter: name => {
+      file_details.set_metadata(state, name, mode: 0o700) catch _ { return false }
+      true
+    }) catch _ {}
+  })
+}
+
+fn stop_if_interrupted() {
+  if not tasks.yield_now() { fail error.other("interrupted") }
+}

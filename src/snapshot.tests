@@ -1,0 +1,86 @@
+import system { FakeDisk }
+import unix { FileInfo, Process }
+
+// This disk's modes deny access as they would to any user but root.
+with Fs, Disk, FileInfo, FileControl = FakeDisk.new(), Process = unix.FakeProcess.new()
+
+fn add_link(name: Str, target: [u8]) {
+  io.Folder.open_to_edit("saved").with_parent(name, (parent, last) => {
+    expect FileControl.any_link_in(target, parent.handle, last) is :done
+  })
+}
+
+fn save_phone() {
+  Fs.files["saved/.session"] = [0, 255, 10]
+  Fs.files["saved/accounts/ann/card"] = [42]
+  Fs.files["saved/empty"] = []
+  io.make_folders("saved/outbox")
+  add_link("current", "accounts/./ann/")
+  file_details.chmod("saved/.session", 0o4777)
+  file_details.chmod("saved/accounts/ann/card", 0o400)
+  file_details.chmod("saved/accounts/ann", 0o500)
+  file_details.chmod("saved/accounts", 0o555)
+  file_details.chmod("saved/outbox", 0o3770)
+}
+
+// Returns a line for each entry, with its mode and what it holds.
+fn describe(folder: Path) -> Text {
+  io
+    .walk(folder, enter: _ => true)
+    .map(found => {
+      details = file_details.metadata(found.path, follow: false) else panic("it was just listed")
+      mode = details.mode.to_radix(8, 3)
+      match details.kind {
+        :file => "{found.name} {mode} {io.read(found.path).map(byte => Int(byte))}"
+        :link => "{found.name} -> {file_details.link_target(found.path).utf8_lossy()}"
+        else => "{found.name} {mode} {details.kind}"
+      }
+    })
+    .join("\n")
+}
+
+test "each copy has the names, bytes, modes and links that the folder had when it was loaded" {
+  save_phone()
+  saved = Snapshot.load("saved")
+  io.save("saved/later", "x")
+  for _ in 0..2 {
+    io.with_temp_folder(state => saved.with_copy_in(state, () => {
+      expect describe(state) == """
+        .session 4777 [0, 255, 10]
+        accounts 555 folder
+        accounts/ann 500 folder
+        accounts/ann/card 400 [42]
+        current -> accounts/./ann/
+        empty 644 []
+        outbox 3770 folder
+        """
+      io.open_to_write("{state}/empty").add("x")
+    }))
+  }
+
+  expect io.read("saved/empty") == []
+}
+
+test "a copy's read-only folders are removed, even if they've moved or the work fails" {
+  save_phone()
+  saved = Snapshot.load("saved")
+  breaks_off = each(false, true)
+  has_finished = io.with_temp_folder(state => saved.with_copy_in(state, () => {
+    io.rename("{state}/accounts", "{state}/moved")
+    if breaks_off { fail io.error("work", :closed) }
+    true
+  })) catch io.Error { reason: :closed, .. } {
+    false
+  }
+
+  expect has_finished != breaks_off and io.list_names("/tmp") == []
+}
+
+test "a copy that doesn't fit names the saved file, and isn't used" {
+  save_phone()
+  saved = Snapshot.load("saved")
+  io.make_folders("state")
+  Fs.free_bytes = 0
+  outcome = saved.with_copy_in("state", () => Text("used")) catch e { "{e}" }
+  expect outcome.contains("can't copy") and outcome.contains("saved/.session")
+}
