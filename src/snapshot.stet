@@ -6,6 +6,10 @@ import io
 import system
 import tasks
 import unix { FileControl }
+import ./record { Side }
+
+// Linux gives up on a path after this many links.
+const max_links = 40
 
 // A folder comes before the entries in it.
 pub type Snapshot { entries: List<Entry> }
@@ -20,6 +24,7 @@ pub fn Snapshot.empty() -> Snapshot { Snapshot { entries: [] } }
 pub fn Snapshot.load(path: Path) -> Snapshot {
   saved = io.Folder.open_to_read(path)
   entries = saved.walk(enter: _ => true).map(found => read_entry(saved, found.name))
+  refuse_links_out(entries)
   Snapshot { entries }
 }
 
@@ -34,6 +39,47 @@ fn read_entry(saved: io.Folder, name: Str) -> Entry {
   }
 
   Entry { origin: saved.name_of(name), name, mode: details.mode, content }
+}
+
+// What a client saved through such a link would still be there in the next trial.
+fn refuse_links_out(entries: [Entry]) {
+  var targets = Map<Text, Text>()
+  for entry in entries {
+    if entry.content is :link(target) {
+      targets[entry.path_in_trial()] = system.decode_file_name(target)
+    }
+  }
+
+  for entry in entries {
+    if entry.content is :link(_) and leads_out(entry.path_in_trial(), targets) {
+      fail error.other(
+        "{entry.origin} is a link out of the folder, so trials would share what it leads to"
+      )
+    }
+  }
+}
+
+fn Entry.path_in_trial(self) -> Text { "{Side.client.name}/{@name}" }
+
+// Follows a path from the trial's own folder as Linux would, given the target of each link there.
+// Any other name counts as a folder, since the client could make it one.
+fn leads_out(path: Str, targets: Map<Text, Text>) -> Bool {
+  var place = List<Str>(), ahead = path.split('/').list().reversed(), links_followed = 0
+  while links_followed <= max_links and ahead.pop() is some(name) {
+    match name {
+      "" | "." => {}
+      ".." => if place.pop() is none { return true }
+      else => place.push(name)
+    }
+
+    target = targets.get(place.join("/")) else continue
+    if target.starts_with("/") { return target != "/dev/null" }
+    _ = place.pop()
+    ahead.append(target.split('/').list().reversed())
+    links_followed += 1
+  }
+
+  false
 }
 
 // Fills an empty folder, and calls `work`. However that ends, the folder can then be removed.

@@ -84,3 +84,49 @@ test "a copy that doesn't fit names the saved file, and isn't used" {
   outcome = saved.with_copy_in("state", () => Text("used")) catch e { "{e}" }
   expect outcome.contains("can't copy") and outcome.contains("saved/.session")
 }
+
+// Adds the link accounts/link to a folder whose other links lead down, up and back to the top.
+fn save_phone_with_link(target: Str) {
+  io.make_folders("saved/accounts/ann/cards")
+  add_link("down", "accounts/ann/cards")
+  add_link("accounts/ann/top", "../..")
+  add_link("up", "..")
+  add_link("accounts/link", target)
+}
+
+test "a link keeps its target if nothing that's saved through it can outlast the trial" {
+  target = each(
+    "ann",
+    ".",
+    "..",
+    "ann/..//ann/.",
+    "nowhere",
+    "link",
+    "link/../../../..",
+    "../down/../../../x",
+    "../../x",
+    "/dev/null",
+  )
+  save_phone_with_link(target)
+  saved = Snapshot.load("saved")
+  io.with_temp_folder(state => saved.with_copy_in(state, () => {
+    expect describe(state) == describe("saved")
+  }))
+}
+
+test "a link that leads out of the trial is refused, even if it gets there by other links" {
+  target = each(
+    "/here/saved/accounts/ann",
+    "/nowhere",
+    "/dev/null2",
+    "../../..",
+    ".//../../../x",
+    "nowhere/../../../../x",
+    "ann/top/../../x",
+    "../up/../x",
+    "../up/client/up/../x",
+  )
+  save_phone_with_link(target)
+  outcome = "{Snapshot.load("saved").entries.size} entries" catch e { "{e}" }
+  expect outcome.contains("saved/accounts/link") and outcome.contains("a link out of the folder")
+}
