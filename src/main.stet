@@ -8,6 +8,7 @@ import sockets
 import ./fault { Faults }
 import ./rehearsal { Scope }
 import ./relay { Timing }
+import ./snapshot { Snapshot }
 import ./trial
 import ./verdict { Grade, gave_up_on_client }
 
@@ -15,6 +16,7 @@ import ./verdict { Grade, gave_up_on_client }
 data Options {
   client: Text,  // the payment client, as a line for the shell
   server: Text,  // the pretend server, as a line for the shell
+  client_state: cli.Setting?,  // start each trial's client with a copy of this folder's contents
   faults: cli.AnyText?,  // the most disturbances in one trial, 1 or 2 (1 by default)
   only: List<cli.AnyText>,  // run just this disturbed trial, such as kill-before:s1+lose:c2
   patience: Time = 5s,  // the longest silence to wait through. Set it above the client's timeouts
@@ -26,6 +28,7 @@ data Options {
 Options is cli.Cli {
   client as "--client COMMAND"
   server as "--server COMMAND"
+  client_state as "--client-state FOLDER"
   faults as "--faults COUNT"
   only as "--only NAME"
   patience as "--patience DURATION"
@@ -62,6 +65,15 @@ fn read_trial_name(name: Str) -> Faults {
   )
 }
 
+// The option isn't a `cli.File`, which can't be empty.
+fn load_client_state(folder: cli.Setting?) -> Snapshot {
+  if folder is some(given) and given.text() != "" {
+    Snapshot.load("{given.setting()}")
+  } else {
+    Snapshot.empty()
+  }
+}
+
 fn rehearse(options: Options, scope: Scope) -> u8 {
   // The exit code is 0 only if every trial passed, and it's 1 if any failed.
   claim if succeeds {
@@ -88,6 +100,7 @@ fn rehearse(options: Options, scope: Scope) -> u8 {
   setup = trial.Setup {
     client: options.client,
     server: options.server,
+    client_state: load_client_state(options.client_state),
     timing: Timing { patience: options.patience, limit: options.limit },
     max_output_bytes: options.max_output,
   }

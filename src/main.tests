@@ -1,8 +1,9 @@
 // These tests run the real main on a simulated machine, where each program plays a fixed script.
 // The scripts in test/ use real processes.
 import exec { Script, ScriptStep }
+import file_details
 import unix { ProcessControl }
-import server/scenarios { run_command }
+import server/scenarios { main_host, run_command, set_disk_fault, write_file }
 
 with scenarios
 
@@ -805,6 +806,42 @@ test "any other --faults is quoted and refused, before anything runs" {
   with_programs(unsure_client, silent_server, () => {
     ran = run_command("{programs} --faults {count}{rest}")
     expect ran.exit_code == 2 and ran.stdout == "" and ran.stderr.contains(count)
+    expect Exec.calls.is_empty()
+  })
+}
+
+test "--client-state adds nothing to the report, and may be empty" {
+  folder = each("saved", "bare", "''")
+  scope = each("", " --faults 2", " --only kill-before:c1+lose:c2")
+  with_programs(unsure_client, silent_server, () => {
+    write_file("saved/accounts/ann", "4242")
+    main_host().edit_disk(disk => { disk.folders["bare"] = true })
+    expect run_command("{programs} -v --client-state {folder}{scope}")
+      == run_command("{programs} -v{scope}")
+  })
+}
+
+test "a --client-state that can't be copied is refused by its path, before anything runs" {
+  (folder, at_fault) = each(
+    ("no-such-phone", "no-such-phone"),
+    ("account.txt", "account.txt"),
+    ("locked", "locked/accounts/ann"),
+    ("shut", "shut/accounts"),
+    ("large", "large/photo"),
+  )
+  with_programs(unsure_client, silent_server, () => {
+    write_file("account.txt", "ann\n")
+    write_file("locked/accounts/ann", "4242")
+    write_file("shut/accounts/ann", "4242")
+    write_file("large/photo", "x".repeat(10_000))
+    main_host().run_function(() => {
+      file_details.chmod("locked/accounts/ann", 0)
+      file_details.chmod("shut/accounts", 0)
+    })
+
+    main_host().edit_disk(disk => { disk.free_bytes = 5000 })
+    ran = run_command("{programs} --client-state {folder}")
+    expect ran.exit_code == 2 and ran.stdout == "" and ran.stderr.contains(at_fault)
     expect Exec.calls.is_empty()
   })
 }

@@ -13,9 +13,16 @@ import ./record { Event, Exit, Side }
 import ./record_rules { has_kill }
 import ./relay { Relay, Timing }
 import ./scheduling
+import ./snapshot { Snapshot }
 
 // The two programs are lines for the shell.
-pub data Setup { client: Text, server: Text, timing: Timing, max_output_bytes: Int }
+pub data Setup {
+  client: Text,
+  server: Text,
+  client_state: Snapshot,
+  timing: Timing,
+  max_output_bytes: Int,
+}
 
 type Trial {
   setup: read Setup,
@@ -60,22 +67,24 @@ pub fn run(setup: Setup, faults: [Fault]) -> List<Event> {
 fn run_programs(setup: Setup, faults: [Fault], client_priority: i8?) -> List<Event> {
   io.with_temp_folder(folder => {
     for side in Side.all { io.make_folders("{folder}/{side.name}", durable: false) }
-    var trial = Trial {
-      setup,
-      folder: io.real_path(folder),
-      client_priority,
-      relay: Relay.new(setup.timing, faults),
-      processes: Children<Side>.new(system.no_limit),
-      started: Clock.monotonic(),
-    }
+    setup.client_state.with_copy_in("{folder}/{Side.client.name}", () => {
+      var trial = Trial {
+        setup,
+        folder: io.real_path(folder),
+        client_priority,
+        relay: Relay.new(setup.timing, faults),
+        processes: Children<Side>.new(system.no_limit),
+        started: Clock.monotonic(),
+      }
 
-    // The processes have to be gone before their folder is removed, or they could refill it.
-    trial.play() catch e {
-      trial.processes.stop_all()
-      fail e
-    }
+      // The processes have to be gone before their folder is removed, or they could refill it.
+      trial.play() catch e {
+        trial.processes.stop_all()
+        fail e
+      }
 
-    trial.relay.events
+      trial.relay.events
+    })
   })
 }
 

@@ -28,3 +28,21 @@ expect_failures() {
   failures=$(awk '$1 == "FAIL" { printf "%s%s", gap, $2; gap = " " }' out)
   [ "$failures" = "$*" ] || fail "expected '$*' to fail, but got '$failures':"
 }
+
+# Rehearses client.sh with server.sh. Takes the exit code and the options, and reads the expected
+# report from standard input.
+expect_report() {
+  cat > expected
+  exit_code=$1
+  shift
+  expect_exit "$exit_code" "$PROGRAM" --client 'bash client.sh' --server 'bash server.sh' "$@"
+  diff expected out
+}
+
+# Checks that a --client-state is refused before anything runs. Takes it and the path at fault.
+expect_refusal() {
+  code=0
+  "$PROGRAM" --client 'touch ran' --server 'touch ran' --client-state "$1" > report 2> out || code=$?
+  [ $code = 2 ] && [ ! -s report ] && [ ! -e ran ] || fail "expected $1 to be refused:"
+  expect_text "$2"
+}

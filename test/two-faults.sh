@@ -11,15 +11,6 @@ while read -r verb key; do
 done
 END
 
-# Takes the exit code and the options, and reads the report from standard input.
-expect_report() {
-  cat > expected
-  exit_code=$1
-  shift
-  expect_exit "$exit_code" "$PROGRAM" --client 'bash client.sh' --server 'bash server.sh' "$@"
-  diff expected out
-}
-
 # A restarted client asks about its payment, and takes silence for a no.
 cat > client.sh <<'END'
 say() { sleep 0.2; echo "$1"; }
