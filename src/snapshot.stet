@@ -115,19 +115,19 @@ fn Snapshot.copy_into(self, state: io.Folder) {
 }
 
 fn Entry.create_in(self, state: io.Folder) {
-  match @content {
-    :folder => state.make_folders(@name, durable: false)
+  state.with_parent(@name, (parent, name) => match @content {
+    :folder => parent.make_folders(name, durable: false)
     :file(bytes) => {
-      file = state.create_new(@name, replacing: none)
+      file = parent.create_new(name, replacing: none)
       file.add(bytes)
       file.close()
     }
-    // The usual calls refuse some targets, such as a/./b and a/../b.
-    :link(target) => state.with_parent(@name, (parent, name) => {
+    :link(target) => {
+      // The usual calls refuse some targets, such as a/./b and a/../b.
       made = FileControl.any_link_in(target, parent.handle, system.raw_name_bytes(name))
       if made is :failed(reason) { fail reason }
-    })
-  }
+    }
+  })
 }
 
 fn Entry.copy_error(self, cause: io.Error) -> error.Error {
