@@ -97,6 +97,11 @@ fn rehearse(options: Options, scope: Scope) -> u8 {
 
   claim before rehearsal.run(_, given, _) { given == scope }
 
+  // Without --client-state, no trial has anything to copy.
+  claim before trial.run(given, _) {
+    options.client_state is not none or given.client_state.is_empty()
+  }
+
   setup = trial.Setup {
     client: options.client,
     server: options.server,

@@ -21,6 +21,8 @@ type Content = folder | file(bytes: List<u8>) | link(target: List<u8>)
 
 pub fn Snapshot.empty() -> Snapshot { Snapshot { entries: [] } }
 
+pub fn Snapshot.is_empty(self) -> Bool { @entries.is_empty() }
+
 pub fn Snapshot.load(path: Path) -> Snapshot {
   saved = io.Folder.open_to_read(path)
   entries = saved.walk(enter: _ => true).map(found => read_entry(saved, found.name))
@@ -84,7 +86,7 @@ fn leads_out(path: Str, targets: Map<Text, Text>) -> Bool {
 
 // Fills an empty folder, and calls `work`. However that ends, the folder can then be removed.
 pub fn Snapshot.with_copy_in<R, E>(self, path: Path, work: fn() -> R fails E) -> R {
-  if @entries.is_empty() { return work() }
+  if @is_empty() { return work() }
 
   state = io.Folder.open_to_edit(path)
   done = {

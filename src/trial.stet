@@ -58,6 +58,22 @@ pub fn run(setup: Setup, faults: [Fault]) -> List<Event> {
     has_kill(faults) or (options.priority is none and options.cpus is none)
   }
 
+  // No program starts until the saved state has been copied, and an empty one isn't copied at all.
+  claim before exec.start(_, _) {
+    setup.client_state.is_empty() or Snapshot.copy_into(setup.client_state) returned _
+  }
+
+  claim if setup.client_state.is_empty() {
+    Snapshot.copy_into never called and snapshot.unlock_folders never called
+  }
+
+  // The copy is made before the trial's clock is started.
+  claim before Snapshot.copy_into(_, _) { Clock.monotonic never called }
+
+  // Nothing is copied or unlocked between one start and the next.
+  claim before Snapshot.copy_into(_, _) { exec.start never called }
+  claim before exec.start(_, _) { snapshot.unlock_folders never called }
+
   if not faults.any(fault => fault.kills()) { return run_programs(setup, faults, none) }
 
   // The server shares the processor too. With it elsewhere, up to one kill in four came late.
@@ -89,6 +105,9 @@ fn run_programs(setup: Setup, faults: [Fault], client_priority: i8?) -> List<Eve
 }
 
 fn Trial.play(edit self) {
+  // The rig touches no file while the programs run, so a restarted client finds what it left.
+  claim never uses files except [exec.start]
+
   @start(:server)
   @start(:client)
   while not @relay.is_over() {
