@@ -76,7 +76,9 @@
   dies a moment after the rest, and may notice. When either program exits, so do those it left behind.
 - Each program's `$TMPDIR` is its `$STATE_DIR`.
 - The `--client-state` folder is read once, before any trial, so later changes to it reach no trial.
-  FOLDER itself may be a link to a folder.
+  FOLDER's own path may go through a link, but not one that leads out of `$TMPDIR` or `/tmp`.
+- If a later trial's copy fails, as on a disk that has filled up, the rehearsal breaks off with exit
+  code 2.
 - The copy doesn't keep owners, times, ACLs or extended attributes, and hard links become separate
   files. `$STATE_DIR` itself doesn't take FOLDER's permissions.
 - A link leads out of the trial if, followed through the copy's other links, it comes to an absolute

@@ -18,6 +18,14 @@ expect_exit 1 "$PROGRAM" --client examples/impatient-client.sh --server examples
   --only lose:s1+lose:s2
 expect_failures lose:s1+lose:s2
 
+# This one only lies on a phone that has paid before.
+expect_exit 0 "$PROGRAM" --client examples/receipt-client.sh --server examples/server.sh
+expect_text '15 trials: 15 passed'
+cp -a examples/used-phone .
+expect_exit 1 "$PROGRAM" --client examples/receipt-client.sh --server examples/server.sh \
+  --client-state used-phone
+expect_failures kill-before:c1
+
 # A server that ignores the key charges for each copy and each retry.
 forgetful='while read -r _ key; do echo @charge; echo "ok $key"; done'
 expect_exit 1 "$PROGRAM" --client examples/careful-client.sh --server "$forgetful"

@@ -1,0 +1,1 @@
+ok key-of-last-week
