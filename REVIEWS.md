@@ -80,3 +80,78 @@ A good client can be turned away:
 
 Also seen, and unlikely on a phone: a saved folder 1,500 levels deep took 30 s for each trial, while
 one 600 deep took under 0.2 s.
+
+## 2027-01-08, second review, of 066d4aa
+The code is the same as above, so those bugs and gaps stand, and the numbers here go on from them.
+Tried on the built rig, on an idle machine with four processors:
+- **Kills:** Go and Java clients, Python and Java servers, a client that logs through standard error or
+  a filter, a large saved folder, a half-read reply, `--limit` during a kill, and `nice` and `chrt`.
+- **Programs:** odd exit codes, signals to their own group, a daemon that keeps forking, pipes held by
+  an outside process, heartbeats, and what they inherit.
+- **Files:** unreadable and read-only saved folders, a 4.6 GB file, and sockets, deep folders and links
+  to the user's own folders that a client leaves behind.
+- **The command:** a terminal with Ctrl-C, Ctrl-Z and `&`, closed streams, six rehearsals at once, and
+  4,000 trials with 64 file descriptors.
+
+Nothing was run as another user. For file permissions, root with no capabilities stood in for one.
+
+### Bug 3. A client that's piped through `tee` is almost never killed in time
+Like Bug 1's client, this one saves its key just after sending it, and so can pay twice.
+
+    if [ -s "$STATE_DIR/key" ]; then read key < "$STATE_DIR/key"; else key=$$; fi
+    echo "pay $key"
+    echo $key > "$STATE_DIR/key"
+    if read -t 0.2; then echo @screen paid; else echo @screen unknown; fi
+
+Save it as late.sh, and run:
+
+    tmp/main --client 'bash late.sh | tee -a client.log' --server examples/server.sh
+
+**Right:** `kill-after:c1` fails with two charges at least nine times in ten, by NOTES.md's rule 4.
+README.md says that a command is a line for the shell, and neither file makes an exception for a pipe.
+
+**Seen:** **50 of 50 rehearsals exited with 0,** against 1 of 50 without the `tee`. Nothing in the report
+says that the kill was late. With `--only kill-after:c1` given 300 times:
+
+| The command | Caught, of 300 |
+|-|-|
+| `bash late.sh` | 299 |
+| `bash late.sh \| tee -a client.log` | 12 |
+| `bash late.sh \| cat` | 14 |
+| `bash late.sh`, with the rig under `chrt -b 0` | 82 |
+
+With a pause of 20 ms after the request, the piped client was caught in 100 of 100. But README.md only
+advises a pause on a busy machine.
+
+### Bug 4. A read-only folder that a program makes outlives its trial
+    setpriv --bounding-set=-all tmp/main --server examples/server.sh --client \
+      'mkdir -p $STATE_DIR/c; touch $STATE_DIR/c/f; chmod 555 $STATE_DIR/c; examples/careful-client.sh'
+
+The `setpriv` makes root obey file permissions, so an ordinary user would leave it out. Go's module
+cache is one folder of this kind.
+
+**Right:** nothing is left in `$TMPDIR`. README.md says that no file outlives its trial, even if the rig
+is interrupted, and NOTES.md says that SIGTERM removes the running trial's files.
+
+**Seen:** all 15 trials left their folder, with c/f in it, and so did one that got SIGTERM. Each printed
+`couldn't remove the scratch folder "…": access is denied`. The grades were right, and the exit code
+was 0. With a `--client-state` that holds a file, that client leaves nothing. But folders are then
+still left if the server does the same, or if the client makes `$STATE_DIR` itself read-only.
+
+### For the owner to decide
+9. **A client's last screen is lost if it goes through a logger that the client doesn't wait for.**
+   NOTES.md says that what a program leaves behind exits with it. It's gap 2 on the client's side, and
+   it hides a lie:
+
+       exec > >(while read -r l; do echo "$(date +%T) $l" >> client.log; echo "$l"; done)
+       echo "@screen unknown Paying..."
+       echo "pay 1"
+       if read -t 0.2; then echo "@screen paid"; else echo "@screen failed"; fi
+
+   Run by bash against examples/server.sh, it passed every trial in 19 of 20 rehearsals, with
+   `pass  lose:s1            1 charge, shows unknown; s1 lost`. The report doesn't say that a process
+   was killed. Without the first line, 20 of 20 exited with 1. With plain `tee` as the logger,
+   `lose:s1` failed as it should in 100 of 100.
+
+Also seen, and minor: the programs don't inherit variables whose names begin with `STET_`. And after
+Ctrl-Z and `fg`, a trial is graded as usual, though the pause held back a message that it doesn't name.
