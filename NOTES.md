@@ -1,12 +1,5 @@
 # Notes
 
-## Open questions about the spec
-- **May a link in `--client-state` lead out of the trial?** The ticket keeps every link's target, but
-  what a client saved through such a link would reach the next trial, against rule 6. So here it's
-  refused, even if the client would only read it, or its target doesn't exist yet.
-- **Is "an empty FOLDER" a folder with nothing in it, or `--client-state ""`?** Here both are the same
-  as leaving the option out. So an unset shell variable rehearses an empty phone, with no warning.
-
 ## Rules that must always hold
 1. If the customer is charged twice, the trial fails.
 2. If the customer is shown a success and isn't charged, the trial fails.
@@ -77,10 +70,14 @@
 - Each program's `$TMPDIR` is its `$STATE_DIR`.
 - The `--client-state` folder is read once, before any trial, so later changes to it reach no trial.
   FOLDER's own path may go through a link, but not one that leads out of `$TMPDIR` or `/tmp`.
+- A folder with nothing in it and `--client-state ""` are both the same as leaving the option out. So
+  an unset shell variable rehearses an empty phone, with no warning.
 - If a later trial's copy fails, as on a disk that has filled up, the rehearsal breaks off with exit
   code 2.
 - The copy doesn't keep owners, times, ACLs or extended attributes, and hard links become separate
   files. `$STATE_DIR` itself doesn't take FOLDER's permissions.
+- A saved link that leads out of the trial is refused, for rule 6, even if the client would only read
+  it, or its target doesn't exist yet.
 - A link leads out of the trial if, followed through the copy's other links, it comes to an absolute
   target other than `/dev/null`, or climbs two levels above `$STATE_DIR`. One level above is the
   trial's own folder, so `../x` is kept, though it doesn't lead to what's beside FOLDER. So is any
