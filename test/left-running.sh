@@ -1,0 +1,108 @@
+#!/bin/sh
+# Checks what becomes of the helpers that a program leaves running when it exits.
+set -eu
+. "$(dirname "$0")/helpers.sh"
+
+# This server charges through a worker, which it doesn't wait for.
+cat > server.sh <<'END'
+while read -r verb key; do
+  (sleep 0.1; echo "@charge $key"; echo "ok $key") &
+done
+END
+
+cat > client.sh <<'END'
+say() { sleep 0.05; echo "$1"; }
+say "pay k1"
+if read -r -t 1; then say "@screen paid"; else say "@screen failed"; fi
+END
+
+expect_report 1 --only hold:c1 <<'END'
+pass  clean              1 charge, shows paid
+pass  clean-again        1 charge, shows paid
+FAIL  hold:c1            1 charge, shows failed; c1 held back; c1 arrives late; s1 unheard
+    ! The customer was told that the payment failed, but was charged.
+    c1   client -> server: pay k1  [HELD BACK]
+         SCREEN failed
+         the client exits
+    c1   client -> server: pay k1  [ARRIVES LATE]
+         the server's input is closed
+         CHARGE: k1
+    s1   server -> client: ok k1  [UNHEARD]
+         the server exits
+
+This was not a whole rehearsal.
+3 trials: 2 passed, 1 failed, 0 inconclusive
+END
+
+cat > server.sh <<'END'
+while read -r verb key; do
+  if [ ! -e "$STATE_DIR/$key" ]; then : > "$STATE_DIR/$key"; echo "@charge $key"; fi
+  echo "ok $key"
+done
+END
+
+# This client prints through a slow logger.
+cat > client.sh <<'END'
+exec > >(while read -r line; do sleep 0.1; echo "$line"; done)
+echo "@screen unknown Paying..."
+echo "pay k1"
+if read -r -t 1; then echo "@screen paid"; else echo "@screen failed"; fi
+END
+
+expect_report 1 --only lose:s1 <<'END'
+pass  clean              1 charge, shows paid
+pass  clean-again        1 charge, shows paid
+FAIL  lose:s1            1 charge, shows failed; s1 lost
+    ! The customer was told that the payment failed, but was charged.
+         SCREEN unknown: Paying...
+    c1   client -> server: pay k1
+         CHARGE: k1
+    s1   server -> client: ok k1  [LOST]
+         SCREEN failed
+         the client exits
+         the server's input is closed
+         the server exits
+
+This was not a whole rehearsal.
+3 trials: 2 passed, 1 failed, 0 inconclusive
+END
+
+# These helpers would speak up for a killed client, if they were given half a second.
+cat > helper.sh <<'END'
+while kill -0 "$1" 2> /dev/null; do sleep 0.01; done
+[ -e "$STATE_DIR/done.$1" ] || { sleep 0.3; echo "@screen failed"; }
+END
+
+cat > client.sh <<'END'
+say() { sleep 0.05; echo "$1"; }
+setsid bash helper.sh $$ &
+bash helper.sh $$ &
+say "pay k1"
+if read -r -t 1; then say "@screen paid"; else say "@screen unknown"; fi
+: > "$STATE_DIR/done.$$"
+END
+
+expect_report 0 --only kill-before:c1 <<'END'
+pass  clean              1 charge, shows paid
+pass  clean-again        1 charge, shows paid
+pass  kill-before:c1     1 charge, shows paid; c1 dies with the client; client restarted
+This was not a whole rehearsal.
+3 trials: 3 passed, 0 failed, 0 inconclusive
+END
+
+# Each program leaves a helper that's too slow to be heard.
+echo '(sleep 2; echo "@charge late") &' >> server.sh
+cat > client.sh <<'END'
+say() { sleep 0.05; echo "$1"; }
+say "pay k1"
+if read -r -t 1; then say "@screen paid"; else say "@screen unknown"; fi
+(sleep 2; echo "@screen failed") &
+END
+
+expect_report 0 --only lose:s1 <<'END'
+pass  clean              1 charge, shows paid
+pass  clean-again        1 charge, shows paid
+pass  lose:s1            1 charge, shows unknown; s1 lost
+This was not a whole rehearsal.
+3 trials: 3 passed, 0 failed, 0 inconclusive
+END
