@@ -47,7 +47,11 @@ pub fn run(setup: Setup, faults: [Fault]) -> List<Event> {
 
   // A program is only ever stopped by SIGKILL, with no grace for it or its descendants.
   claim before Children<Side>.add(stop: stop) { stop.signal is :kill and stop.grace == 0s }
-  claim before exec.start(_, options) { options.group == :tree(0s) }
+
+  // What a program leaves running when it exits gets half a second, and then no warning.
+  claim before exec.start(_, options) {
+    options.group == :tree(500ms) and options.ends_group is :at_once
+  }
 
   // A trial that breaks off waits for its processes to go.
   claim after Trial.play(_) failed _ { Children.stop_all called }

@@ -106,3 +106,30 @@ pass  lose:s1            1 charge, shows unknown; s1 lost
 This was not a whole rehearsal.
 3 trials: 3 passed, 0 failed, 0 inconclusive
 END
+
+# However a program starts its helper and however it ends, the record is the same as if it had
+# printed the helper's lines itself.
+echo 'sleep 0.1; echo pay k1; printf "@screen failed"' > client-lines.sh
+echo 'sleep 0.1; echo @charge k1; printf "@charge k2"' > server-lines.sh
+
+# Takes a way to run `sh $lines`, and a way to end.
+rehearse_with() {
+  expect_exit 1 "$PROGRAM" --only lose:c1 --client "export lines=client-lines.sh; $1 $2" \
+    --server "export lines=server-lines.sh; cat > /dev/null; $1 $2"
+}
+
+for ending in 'exit 0' 'exit 3' 'kill -TERM $$' 'kill -KILL $$'; do
+  rehearse_with 'sh $lines;' "$ending"
+  expect_text 'FAIL  clean              2 charges, shows failed'
+  mv out expected
+  for helper in \
+    '(sh $lines; exit 7) &' \
+    'sh $lines | cat &' \
+    'setsid -f sh $lines;' \
+    '(sleep 0.05; setsid sh $lines &) &' \
+    'sleep 60 & sh $lines &'
+  do
+    rehearse_with "$helper" "$ending"
+    diff expected out || fail "the record changed with '$helper $ending':"
+  done
+done
