@@ -18,6 +18,8 @@
 12. However often the client is killed, each charge is counted exactly once.
 13. A restarted client finds its state just as it left it.
 14. Without `--client-state`, the client first starts with an empty `$STATE_DIR`. The server always does.
+15. A charge or screen that a program's helper prints within half a second of that program's exit counts.
+16. A killed client gets no time for last words.
 
 ## Other rules
 - "Failed" with a charge fails the trial, even if the client later shows "paid", unless its last word
@@ -66,7 +68,9 @@
 - A trial that's abandoned for printing too much is still judged on every whole line that was read.
   A message that hadn't been passed on by then is recorded as unheard.
 - A kill takes all of the client's descendants. One that has left its process group, as under `setsid`,
-  dies a moment after the rest, and may notice. When either program exits, so do those it left behind.
+  dies a moment after the rest, and may notice.
+- A program that dies of a signal which the rig didn't send has exited by itself, so its helpers get
+  their half second.
 - Each program's `$TMPDIR` is its `$STATE_DIR`.
 - The `--client-state` folder is read once, before any trial, so later changes to it reach no trial.
   FOLDER's own path may go through a link, but not one that leads out of `$TMPDIR` or `/tmp`.

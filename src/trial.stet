@@ -15,6 +15,9 @@ import ./relay { Relay, Timing }
 import ./scheduling
 import ./snapshot { Snapshot }
 
+// How long a program's helpers may go on after it has exited by itself.
+const helper_time = 500ms
+
 // The two programs are lines for the shell.
 pub data Setup {
   client: Text,
@@ -45,7 +48,7 @@ pub fn run(setup: Setup, faults: [Fault]) -> List<Event> {
   // The relay is given this trial's faults.
   claim before Relay.new(_, given) { given == faults }
 
-  // A program is only ever stopped by SIGKILL, with no grace for it or its descendants.
+  // A program is only ever stopped by SIGKILL, with no grace.
   claim before Children<Side>.add(stop: stop) { stop.signal is :kill and stop.grace == 0s }
 
   // What a program leaves running when it exits gets half a second, and then no warning.
@@ -133,8 +136,9 @@ fn Trial.start(edit self, side: Side) {
     input: :pipe,
     output: :pipe,
     error: :pipe,
-    // A tree takes all its descendants with it, even those that left its process group.
-    group: :tree(0s),
+    // A tree takes all its descendants with it, even those that left its process group. Its exit is
+    // only reported once they've all gone.
+    group: :tree(helper_time),
     priority: if side is :client { @client_priority } else { none },
     env: [
       exec.Variable { name: "STATE_DIR", value: state },

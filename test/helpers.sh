@@ -14,6 +14,9 @@ expect_exit() {
   code=0
   "$@" > out 2>&1 || code=$?
   [ "$code" = "$expected_code" ] || fail "$*: expected exit code $expected_code, but got $code"
+
+  # Only a development build's runtime prints this, when it kills what a program left running.
+  sed -i '/^Exec: a child started with group: :tree exited, /d' out
 }
 
 expect_text() { grep -qF -- "$1" out || fail "expected '$1' in:"; }

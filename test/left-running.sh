@@ -133,3 +133,7 @@ for ending in 'exit 0' 'exit 3' 'kill -TERM $$' 'kill -KILL $$'; do
     diff expected out || fail "the record changed with '$helper $ending':"
   done
 done
+
+# A program that leaves nothing behind isn't waited for, or these 40 trials would take 20 seconds.
+expect_exit 0 timeout 15 "$PROGRAM" --client 'echo pay; echo @screen unknown' \
+  --server 'cat > /dev/null' $(for _ in $(seq 38); do echo --only lose:c1; done)
