@@ -51,7 +51,8 @@
   5 above the rig's, up to 19. If Linux refuses either, the rehearsal breaks off with exit code 2.
 - A kill at a server's message comes after 100 ms, or at the client's next line if that's sooner.
 - A client that exits by itself before its kill arrives is started again all the same, and its line in
-  the report says "kill came too late".
+  the report says "kill came too late". One whose helpers are still running hasn't exited yet, so
+  it's recorded as killed, or cut off, with no exit and no such remark.
 - What the server sends during a kill goes to the restarted client, and can be disturbed then.
 - A client is being killed from its kill's step until its restart. A delay that runs out in that time
   ends just after the restart. The silence that ends a hold is counted afresh from a restart.

@@ -20,7 +20,7 @@ pub data Timing {
 // never have read them, and a kill after a reply would be the same as a kill before it.
 const reaction_time = 100ms
 
-const sigkill = 9
+pub const sigkill = 9
 
 // Something that a program did.
 pub type Input = line(List<u8>) | log(List<u8>) | cut_short(List<u8>) | exited(Exit)

@@ -11,12 +11,15 @@ import ./fault { Fault }
 import ./protocol
 import ./record { Event, Exit, Side }
 import ./record_rules { has_kill }
-import ./relay { Relay, Timing }
+import ./relay { Relay, Timing, sigkill }
 import ./scheduling
 import ./snapshot { Snapshot }
 
 // How long a program's helpers may go on after it has exited by itself.
 const helper_time = 500ms
+
+// Like a phone, the rig gives a program no chance to clean up.
+const hard_stop = exec.StopOptions { signal: :kill, grace: 0s }
 
 // The two programs are lines for the shell.
 pub data Setup {
@@ -38,6 +41,8 @@ type Trial {
   started: MonotonicTime,
   // The start of a line whose end hasn't come yet, for each stream of each program.
   partial_lines: Map<(Side, children.Stream), List<u8>> = Map(),
+  // The programs that still had helpers when they were stopped, until their end is heard.
+  stopped_helpers: Set<Side> = Set(),
   output_bytes: Int = 0,
   // How many of the relay's events have been carried out.
   done: Int = 0,
@@ -148,11 +153,18 @@ fn Trial.start(edit self, side: Side) {
 
   line = if side is :client { @setup.client } else { @setup.server }
   started = exec.start(exec.any_program("/bin/sh", ["-c", line]), options)
-
-  // Like a phone, the rig gives a program no chance to clean up.
-  if not @processes.add(side, started, stop: exec.StopOptions { signal: :kill, grace: 0s }) {
+  if not @processes.add(side, started, stop: hard_stop) {
     panic("a program is only started when it isn't running")
   }
+}
+
+fn Trial.stop(edit self, side: Side) {
+  child = @processes.child(side) else return
+  @processes.stop(side)
+
+  // This can't be asked once `processes` has collected the exit.
+  had_helpers = tasks.limit_waits(hard_stop.after_kill, () => exec.wait_and_kill_leftovers(child))
+  if had_helpers == true { _ = @stopped_helpers.add(side) }
 }
 
 fn Trial.handle(edit self, news: children.Event<Side>) {
@@ -160,7 +172,11 @@ fn Trial.handle(edit self, news: children.Event<Side>) {
     :output(side, bytes) => @read_lines(side, :output, bytes)
     :error(side, bytes) => @read_lines(side, :error, bytes)
     :writable(_) => {}
-    :exited(side, result) => @hear_exit(side, exit_of(side, result))
+    :exited(side, result) => {
+      // A program hasn't exited until its helpers have, so a stop that takes them has killed it.
+      was_killed = @stopped_helpers.swap_remove(side)
+      @hear_exit(side, if was_killed { :signal(sigkill) } else { exit_of(side, result) })
+    }
   }
 }
 
@@ -214,11 +230,11 @@ fn Trial.carry_out_events(edit self) {
         sent = @processes.send(message.from.peer(), concat([message.text, "\n"]))
         if sent is :full { panic("the queue has no limit") }
       }
-      :client_killed => @processes.stop(:client)
+      :client_killed => @stop(:client)
       :client_restarted => @start(:client)
       :server_input_closed => @processes.close(:server)
       :abandoned => @processes.stop_all()
-      :stopped(side, _) => @processes.stop(side)
+      :stopped(side, _) => @stop(side)
       :screen(_, _) | :charge(_) | :unreadable(_, _) => {}
       :log(_, _) | :cut_short(_, _) | :exited(_, _) => {}
     }
