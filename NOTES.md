@@ -90,5 +90,7 @@
 - Messages are relayed byte for byte, and a last line with no line break is given one. In the report,
   control characters and invalid UTF-8 are shown as U+FFFD.
 - If a program is killed partway through a line, the line is shown as cut short, and is neither passed
-  on nor held against it. But one that already reads as a screen or a charge counts as that.
+  on nor held against it. But one that already reads as a screen or a charge counts as that. The same goes
+  for a helper whose half second runs out. But a line that hasn't grown since the program itself exited
+  is taken as that program's last.
 - SIGINT, SIGTERM and SIGHUP remove the running trial's processes and files. SIGKILL leaves its folder.

@@ -41,6 +41,8 @@ type Trial {
   started: MonotonicTime,
   // The start of a line whose end hasn't come yet, for each stream of each program.
   partial_lines: Map<(Side, children.Stream), List<u8>> = Map(),
+  // When each program's standard output last had anything to read.
+  last_output: Map<Side, Duration> = Map(),
   // The programs that still had helpers when they were stopped, until their end is heard.
   stopped_helpers: Set<Side> = Set(),
   output_bytes: Int = 0,
@@ -172,20 +174,25 @@ fn Trial.handle(edit self, news: children.Event<Side>) {
     :output(side, bytes) => @read_lines(side, :output, bytes)
     :error(side, bytes) => @read_lines(side, :error, bytes)
     :writable(_) => {}
-    :exited(side, result) => {
-      // A program hasn't exited until its helpers have, so a stop that takes them has killed it.
-      was_killed = @stopped_helpers.swap_remove(side)
-      @hear_exit(side, if was_killed { :signal(sigkill) } else { exit_of(side, result) })
-    }
+    :exited(side, result) => @hear_exit(side, result)
   }
 }
 
-// A program that exits has finished its last line, but one that's killed may have had more to say.
-fn Trial.hear_exit(edit self, side: Side, exit: Exit) {
+fn Trial.hear_exit(edit self, side: Side, result: exec.RunResult) {
+  // A program hasn't exited until its helpers have, so a stop that takes them has killed it.
+  exit = if @stopped_helpers.swap_remove(side) {
+    Exit.signal(sigkill)
+  } else {
+    exit_of(side, result)
+  }
+
+  // A process that exits has finished its last line, but one that's killed may have had more to
+  // say.
+  had_more_to_say = exit is :signal(_) or @was_helper_cut_short(side, result)
   for stream in children.Stream.all {
     line = @partial_lines.swap_remove((side, stream)) else []
     if line.is_empty() { continue }
-    if stream is :output and exit is :signal(_) and not protocol.is_report(side, line) {
+    if stream is :output and had_more_to_say and not protocol.is_report(side, line) {
       @relay.hear(side, :cut_short(line), @elapsed())
     } else {
       @hear_line(side, stream, line)
@@ -195,8 +202,15 @@ fn Trial.hear_exit(edit self, side: Side, exit: Exit) {
   @relay.hear(side, :exited(exit), @elapsed())
 }
 
+// Whether the helpers ran out of time, and the last output came during it and so was theirs.
+fn Trial.was_helper_cut_short(self, side: Side, result: exec.RunResult) -> Bool {
+  ran_out = result.status is :exited(_) and not result.complete
+  ran_out and @last_output.get(side) is some(time) and @elapsed() - time < helper_time
+}
+
 fn Trial.read_lines(edit self, side: Side, stream: children.Stream, bytes: [u8]) {
   @output_bytes += bytes.size
+  if stream is :output { @last_output[side] = @elapsed() }
   var line = @partial_lines.swap_remove((side, stream)) else []
   for byte in bytes {
     if byte == '\n' { @hear_line(side, stream, replace(edit line, [])) } else { line.push(byte) }

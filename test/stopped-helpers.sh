@@ -55,3 +55,22 @@ done
 
 sleep 0.6
 [ ! -e last-words ] || fail 'a helper had time for last words'
+
+# Takes the exit code, the client's last act, what that should give the server, and any options.
+expect_given() {
+  expect_exit "$1" "$PROGRAM" --client "echo @screen unknown; echo pay; $2" --only double:c1 -v \
+    --server 'grep -v pay > given; true' ${4-}
+  [ "$(cat given)" = "$3" ] || fail "the server was given '$(cat given)', and not '$3'"
+}
+
+# Half a line isn't passed on, whether the helper's time runs out or it's cut off.
+halfway='(sleep 0.15; printf "tip 10"; sleep 60; echo 00) &'
+expect_given 0 "$halfway" ''
+expect_text "the client's line is cut short: tip 10"
+expect_given 2 "$halfway" '' '--limit 400ms'
+
+# But it counts if it already reads as a screen.
+expect_given 1 '(sleep 0.15; printf "@screen paid"; sleep 60) &' ''
+
+# A program's own last line still needs no line break, whatever it leaves running.
+expect_given 0 'sleep 60 & printf "tip 10"; sleep 0.3' 'tip 10'
