@@ -47,3 +47,50 @@ END
 
 expect_exit 1 "$PROGRAM" --client 'sh late-saver.sh' --server examples/server.sh
 expect_text 'FAIL  kill-after:c1      2 charges'
+
+# The pause works behind a pipe too. The rig can't see it, so it warns, but not in the report.
+cat > server.sh <<'END'
+while read -r verb key; do
+  if [ ! -e "$STATE_DIR/$key" ]; then : > "$STATE_DIR/$key"; echo "@charge $key"; fi
+  echo "ok $key"
+done
+END
+
+cat > client.sh <<'END'
+say() { sleep 0.2; echo "$1"; }
+cd "$STATE_DIR"
+if [ -e key ]; then read -r key < key; elif [ -e begun ]; then key=k2; else key=k1; fi
+: > begun
+say "pay $key"
+sleep 0.3
+echo "$key" > key
+if read -r -t 1; then say "@screen paid"; else say "@screen unknown"; fi
+END
+
+expect_exit 1 sh -c '"$@" > report' - "$PROGRAM" --client 'bash client.sh | tee -a client.log' \
+  --server 'bash server.sh' --only kill-after:c1
+diff - report <<'END'
+pass  clean              1 charge, shows paid
+pass  clean-again        1 charge, shows paid
+FAIL  kill-after:c1      2 charges, shows paid; client restarted
+    ! The customer was charged more than once.
+    c1   client -> server: pay k1
+         the client is KILLED
+         the client is started again
+         CHARGE: k1
+    s1   server -> client: ok k1
+    c2   client -> server: pay k2
+         CHARGE: k2
+    s2   server -> client: ok k2
+         SCREEN paid
+         the client exits
+         the server's input is closed
+         the server exits
+
+This was not a whole rehearsal.
+3 trials: 2 passed, 1 failed, 0 inconclusive
+END
+
+diff - out <<'END'
+rehearse: a client behind a pipe or setsid outruns its kills, unless it pauses 20 ms after each line
+END
