@@ -845,3 +845,32 @@ test "a --client-state that can't be copied is refused by its path, before anyth
     expect Exec.calls.is_empty()
   })
 }
+
+const late_kill_warning = "rehearse: a client behind a pipe or setsid outruns its kills, "
+  + "unless it pauses 20 ms after each line\n"
+
+table ShellPiece | text: Str                 | delays_kills: Bool {
+  command        | " app "                   | false
+  near_miss      | " set sid "               | false
+  or_else        | " a || b "                | false
+  tight_or_else  | "a||b"                    | false
+  and_then       | " a && b "                | false
+  pipe           | " a | tee log "           | true
+  tight_pipe     | "a|b"                     | true
+  error_pipe     | " a |& b "                | true
+  quoted_bar     | " grep \"a|b\" "          | true
+  setsid         | " setsid -w a "           | true
+  setsid_by_path | ";/usr/bin/setsid --wait" | true
+}
+
+test "only a pipe or setsid in the client's line is warned of, once" (pieces: List<ShellPiece>) {
+  line = "run {pieces.map(piece => piece.text).join("")}"
+  warning = if pieces.any(piece => piece.delays_kills) { late_kill_warning } else { "" }
+  with_programs(unsure_client, silent_server, () => {
+    Exec.register("/bin/sh", Script { steps: unsure_client }, [line])
+    Exec.register("/bin/sh", Script { steps: silent_server }, ["setsid server | cat"])
+    usual = run_command("{programs} --only kill-after:c1")
+    ran = run_command("--client '{line}' --server 'setsid server | cat' --only kill-after:c1")
+    expect ran == scenarios.CommandResult { ..usual, stderr: warning }
+  })
+}
