@@ -49,6 +49,8 @@
   gets a little further, its later messages die with it, and its later screens count.
 - Each kill trial runs on one of the rig's processors, chosen at random, and its client's niceness is
   5 above the rig's, up to 19. If Linux refuses either, the rehearsal breaks off with exit code 2.
+- The warning about a pipe or `setsid` goes by the `--client` line's text alone, so one in quotes or in
+  a file's name counts. It's printed even if the client pauses, or `--only` names no kill.
 - A kill at a server's message comes after 100 ms, or at the client's next line if that's sooner.
 - A client that exits by itself before its kill arrives is started again all the same, and its line in
   the report says "kill came too late". One whose helpers are still running hasn't exited yet, so

@@ -8,6 +8,7 @@ import sockets
 import ./fault { Faults }
 import ./rehearsal { Scope }
 import ./relay { Timing }
+import ./scheduling
 import ./snapshot { Snapshot }
 import ./trial
 import ./verdict { Grade, gave_up_on_client }
@@ -108,6 +109,10 @@ fn rehearse(options: Options, scope: Scope) -> u8 {
     client_state: load_client_state(options.client_state),
     timing: Timing { patience: options.patience, limit: options.limit },
     max_output_bytes: options.max_output,
+  }
+
+  if scheduling.outruns_kills(options.client) {
+    io.print_error("rehearse: {scheduling.late_kill_warning}")
   }
 
   exit_code_for(rehearsal.run(setup, scope, options.verbose))

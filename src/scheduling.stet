@@ -34,3 +34,12 @@ fn run_on(processors: [Int]) {
     fail error.other("can't choose the rig's processor: {cause}")
   }
 }
+
+pub const late_kill_warning =
+  "a client behind a pipe or setsid outruns its kills, " + "unless it pauses 20 ms after each line"
+
+// A pipe puts another process between the client's line and the rig, and setsid puts one between
+// the rig and the kill. This goes by the text alone, and doesn't parse it as the shell would.
+pub fn outruns_kills(client: Str) -> Bool {
+  client.contains("setsid") or client.replace("||", "").contains("|")
+}

@@ -114,14 +114,15 @@ echo 'sleep 0.1; echo @charge k1; printf "@charge k2"' > server-lines.sh
 
 # Takes a way to run `sh $lines`, and a way to end.
 rehearse_with() {
-  expect_exit 1 "$PROGRAM" --only lose:c1 --client "export lines=client-lines.sh; $1 $2" \
+  expect_exit 1 sh -c '"$@" > report' - "$PROGRAM" --only lose:c1 \
+    --client "export lines=client-lines.sh; $1 $2" \
     --server "export lines=server-lines.sh; cat > /dev/null; $1 $2"
 }
 
 for ending in 'exit 0' 'exit 3' 'kill -TERM $$' 'kill -KILL $$'; do
   rehearse_with 'sh $lines;' "$ending"
-  expect_text 'FAIL  clean              2 charges, shows failed'
-  mv out expected
+  expect_count report '^FAIL  clean              2 charges, shows failed' 1
+  mv report expected
   for helper in \
     '(sh $lines; exit 7) &' \
     'sh $lines | cat &' \
@@ -130,7 +131,7 @@ for ending in 'exit 0' 'exit 3' 'kill -TERM $$' 'kill -KILL $$'; do
     'sleep 60 & sh $lines &'
   do
     rehearse_with "$helper" "$ending"
-    diff expected out || fail "the record changed with '$helper $ending':"
+    diff expected report || fail "the record changed with '$helper $ending'"
   done
 done
 
