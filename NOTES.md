@@ -6,7 +6,9 @@
 3. A client that says it doesn't know yet is never accused of lying.
 4. Every message of the clean conversation is lost, doubled and held back in some trial, and the
    client is killed at every step, unless the report says "unheard" or "kill came too late". On an
-   idle machine, a kill at a client's line lands before its next act at least nine times in ten.
+   idle machine, a client that pauses 20 ms after a line is killed within that pause at least 99 times
+   in 100, however it's started, and in a second disturbance too. With no pause, the one promise is
+   that slow/late-saver.sh's plain bash client is caught nine times in ten at its first kill.
 5. A trial disturbs only what it says it does, and its record shows what became of every message.
 6. Nothing from one trial, neither a saved file nor a process, reaches the next.
 7. A trial that couldn't be judged is never reported as passed.

@@ -1,7 +1,7 @@
 // Keeps a client from running on while its kill is on the way.
 //
 // A client on another processor is well past its line before the rig has even read it. On the rig's
-// processor, and at a lower priority, it nearly always has to give way as soon as it has written.
+// processor, and at a lower priority, a plain one usually has to give way as soon as it has written.
 import error
 import unix { Process, ProcessControl }
 
