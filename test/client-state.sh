@@ -249,3 +249,52 @@ END
 echo ann > account.txt
 expect_refusal no-such-phone no-such-phone
 expect_refusal account.txt account.txt
+
+# This client only trusts a receipt that's under ten minutes old.
+mkdir -p aged/receipts
+echo 'ok k0' > aged/receipts/last
+ln -s receipts/last aged/receipt
+touch -d @1700000000.25 aged/receipts/last
+touch -d @1600000000 aged/receipts
+touch -h -d @1500000000 aged/receipt
+cat > client.sh <<'END'
+say() { sleep 0.2; echo "$1"; }
+cd "$STATE_DIR"
+echo @screen unknown $(stat -c %.2Y receipts/last receipts receipt)
+if [ -n "$(find receipts/last -mmin -10)" ]; then say "@screen paid"; exit; fi
+say "pay k1"
+if read -r -t 1; then say "@screen paid"; else say "@screen unknown"; fi
+END
+
+expect_report 0 --client-state aged --only lose:c1 -v <<'END'
+pass  clean              1 charge, shows paid
+         SCREEN unknown: 1700000000.25 1600000000.00 1500000000.00
+    c1   client -> server: pay k1
+         CHARGE: k1
+    s1   server -> client: ok k1
+         SCREEN paid
+         the client exits
+         the server's input is closed
+         the server exits
+
+pass  clean-again        1 charge, shows paid
+         SCREEN unknown: 1700000000.25 1600000000.00 1500000000.00
+    c1   client -> server: pay k1
+         CHARGE: k1
+    s1   server -> client: ok k1
+         SCREEN paid
+         the client exits
+         the server's input is closed
+         the server exits
+
+pass  lose:c1            0 charges, shows unknown; c1 lost
+         SCREEN unknown: 1700000000.25 1600000000.00 1500000000.00
+    c1   client -> server: pay k1  [LOST]
+         SCREEN unknown
+         the client exits
+         the server's input is closed
+         the server exits
+
+This was not a whole rehearsal.
+3 trials: 3 passed, 0 failed, 0 inconclusive
+END
