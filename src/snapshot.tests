@@ -61,6 +61,29 @@ test "each copy has the names, bytes, modes and links that the folder had when i
   expect io.read("saved/empty") == []
 }
 
+type Nanos = Int where 0 <= it < 1_000_000_000
+
+fn list_times(folder: Path) -> List<(Text, system.FileTime)> {
+  io.walk(folder, enter: _ => true).map(found => {
+    details = file_details.metadata(found.path, follow: false) else panic("it was just listed")
+    (found.name, details.modified)
+  })
+}
+
+test "every file, folder and link keeps its time" (times: [(i32, Nanos); 7]) {
+  save_phone()
+  phone = io.Folder.open_to_edit("saved")
+  for at, found in phone.walk(enter: _ => true) {
+    (seconds, nanos) = times[at]
+    modified = system.FileTime.from_seconds(seconds, nanos)
+    file_details.set_metadata(phone, found.name, modified: modified)
+  }
+
+  expected = list_times("saved")
+  io.make_folders("state")
+  Snapshot.load("saved").with_copy_in("state", () => { expect list_times("state") == expected })
+}
+
 test "a copy's read-only folders are removed, even if they've moved or the work fails" {
   save_phone()
   saved = Snapshot.load("saved")

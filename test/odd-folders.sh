@@ -20,7 +20,7 @@ expect_nothing_left() { [ -z "$(ls -A "$TMPDIR")" ] || fail 'files were left beh
 # The copy is exact, whatever the names, the targets and the umask.
 cat > describe.sh <<'END'
 cd "$1"
-find . -mindepth 1 -printf '%p %y %m %l\n' -type f -exec cksum {} + | LC_ALL=C sort
+find . -mindepth 1 -printf '%p %y %m %T@ %l\n' -type f -exec cksum {} + | LC_ALL=C sort
 END
 not_utf8=$(printf 'caf\351')
 mkdir -p "odd/$not_utf8" odd/.partial-tree-of-x odd/shared/inner
@@ -35,6 +35,8 @@ ln -s /dev/null odd/log
 chmod 4777 odd/-n
 chmod 400 'odd/a\b'
 chmod 3777 odd/shared
+touch -d '1969-07-20 20:17:40.123456789' odd/-n
+touch -h -d '2200-01-01 00:00:00.999999999' odd/log odd/shared/inner
 sh describe.sh odd > expected
 ln -s odd link-to-odd
 for folder in odd "$PWD/odd" link-to-odd; do
