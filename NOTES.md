@@ -83,8 +83,8 @@
   an unset shell variable rehearses an empty phone, with no warning.
 - If a later trial's copy fails, as on a disk that has filled up, the rehearsal breaks off with exit
   code 2.
-- The copy doesn't keep owners, times, ACLs or extended attributes, and hard links become separate
-  files. `$STATE_DIR` itself doesn't take FOLDER's permissions.
+- The copy doesn't keep owners, access times, ACLs or extended attributes, and hard links become
+  separate files. `$STATE_DIR` itself doesn't take FOLDER's permissions or modification time.
 - A saved link that leads out of the trial is refused, for rule 6, even if the client would only read
   it, or its target doesn't exist yet.
 - A link leads out of the trial if, followed through the copy's other links, it comes to an absolute

@@ -1,7 +1,8 @@
 // Keeps a client from running on while its kill is on the way.
 //
 // A client on another processor is well past its line before the rig has even read it. On the rig's
-// processor, and at a lower priority, a plain one usually has to give way as soon as it has written.
+// processor, and at a lower priority, a plain one usually has to give way as soon as it has
+// written.
 import error
 import unix { Process, ProcessControl }
 

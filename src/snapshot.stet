@@ -15,7 +15,7 @@ const max_links = 40
 pub type Snapshot { entries: List<Entry> }
 
 // An entry whose origin is phone/accounts/ann, in the saved folder phone, is named accounts/ann.
-type Entry { origin: Text, name: Text, mode: Mode, content: Content }
+type Entry { origin: Text, name: Text, mode: Mode, modified: system.FileTime, content: Content }
 type Mode = Int where 0 <= it <= 0o7777
 type Content = folder | file(bytes: List<u8>) | link(target: List<u8>)
 
@@ -40,7 +40,13 @@ fn read_entry(saved: io.Folder, name: Str) -> Entry {
     else => fail error.other("{saved.name_of(name)} isn't a file, a folder or a link")
   }
 
-  Entry { origin: saved.name_of(name), name, mode: details.mode, content }
+  Entry {
+    origin: saved.name_of(name),
+    name,
+    mode: details.mode,
+    modified: details.modified,
+    content,
+  }
 }
 
 // What a client saved through such a link would still be there in the next trial.
@@ -107,10 +113,11 @@ fn Snapshot.copy_into(self, state: io.Folder) {
     entry.create_in(state) catch e { fail entry.copy_error(e) }
   }
 
-  // A folder's own mode may shut the rig out, so it's set after everything in it.
+  // A folder's own mode may shut the rig out, and filling it changes its time. So those are set
+  // after everything in it.
   for entry in reverse @entries {
-    if entry.content is :link(_) { continue }
-    file_details.set_metadata(state, entry.name, mode: entry.mode) catch e {
+    mode: Int? = if entry.content is :link(_) { none } else { entry.mode }
+    file_details.set_metadata(state, entry.name, mode: mode, modified: entry.modified) catch e {
       fail entry.copy_error(e)
     }
   }
