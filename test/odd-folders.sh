@@ -56,6 +56,13 @@ expect_refusal piped/inner/pipe piped/inner/pipe
 expect_refusal linked linked/current
 expect_nothing_left
 
+# A database that reserves its size ahead takes no disk, but is too large to hold in memory.
+mkdir big
+echo ann > big/token
+truncate -s 1T big/data.mdb
+expect_refusal big big/data.mdb
+rm big/data.mdb
+
 # This takes longer to copy than the client is given to run.
 mkdir large
 head -c 50000000 /dev/zero > large/database
