@@ -5,7 +5,7 @@ import file_details
 import io
 import system
 import tasks
-import unix { FileControl }
+import unix { FileControl, Machine }
 import ./record { Side }
 
 // Linux gives up on a path after this many links.
@@ -24,6 +24,13 @@ pub fn Snapshot.empty() -> Snapshot { Snapshot { entries: [] } }
 pub fn Snapshot.is_empty(self) -> Bool { @entries.is_empty() }
 
 pub fn Snapshot.load(path: Path) -> Snapshot {
+  // The files that it holds never take more than half of the machine's memory.
+  claim if succeeds {
+    any Machine.memory() returned :ok(memory) {
+      2 * result.entries.sum(entry => entry.file_size()) <= max(memory.total, 0)
+    }
+  }
+
   saved = io.Folder.open_to_read(path)
   entries = saved.walk(enter: _ => true).map(found => read_entry(saved, found.name))
   refuse_links_out(entries)
@@ -47,6 +54,10 @@ fn read_entry(saved: io.Folder, name: Str) -> Entry {
     modified: details.modified,
     content,
   }
+}
+
+fn Entry.file_size(self) -> Int {
+  if @content is :file(bytes) { bytes.size } else { 0 }
 }
 
 // What a client saved through such a link would still be there in the next trial.

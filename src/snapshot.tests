@@ -1,8 +1,9 @@
 import system { FakeDisk }
-import unix { FileInfo, Process }
+import unix { FileInfo, Machine, Process }
 
 // This disk's modes deny access as they would to any user but root.
 with Fs, Disk, FileInfo, FileControl = FakeDisk.new(), Process = unix.FakeProcess.new()
+with Machine = unix.FakeMachine.new()
 
 fn add_link(name: Str, target: [u8]) {
   io.Folder.open_to_edit("saved").with_parent(name, (parent, last) => {
@@ -106,6 +107,27 @@ test "a copy that doesn't fit names the saved file, and isn't used" {
   Fs.free_bytes = 0
   outcome = saved.with_copy_in("state", () => Text("used")) catch e { "{e}" }
   expect outcome.contains("can't copy") and outcome.contains("saved/.session")
+}
+
+test "a folder is refused, unread, just if its files exceed half of memory" (sizes: [u8; 4]) {
+  names: List<Text> = ["saved/one", "saved/inner/two", "saved/inner/deeper/three", "saved/.four"]
+  for at, name in names { Fs.files[name] = List.filled(sizes[at], u8(0)) }
+  add_link("link", "one")
+
+  needed = 2 * sizes.sum(size => Int(size))
+  total = max(needed + each(-100, -2, -1, 0, 1), 0)
+  Machine.memory_info = unix.Memory { total, available: 0 }
+  if needed <= total {
+    expect Snapshot.load("saved").entries.size == 7
+    return
+  }
+
+  // Reading any of them would now give another error.
+  phone = io.Folder.open_to_edit(".")
+  for name in names { file_details.set_metadata(phone, name, mode: 0) }
+  outcome = "{Snapshot.load("saved").entries.size} entries" catch e { "{e}" }
+  expect outcome.contains("more than half of this machine's memory")
+  expect names.find_where(name => outcome.contains(name)) is some(at) and sizes[at] == sizes.max()
 }
 
 // Adds the link accounts/link to a folder whose other links lead down, up and back to the top.
