@@ -81,6 +81,8 @@
   FOLDER's own path may go through a link, but not one that leads out of `$TMPDIR` or `/tmp`.
 - A folder with nothing in it and `--client-state ""` are both the same as leaving the option out. So
   an unset shell variable rehearses an empty phone, with no warning.
+- Toward the limit on saved files, a sparse file counts at its full length, and a file with hard links
+  counts once for each name. In a container, the machine's memory is the container's limit if that's lower.
 - If a later trial's copy fails, as on a disk that has filled up, the rehearsal breaks off with exit
   code 2.
 - The copy doesn't keep owners, access times, ACLs or extended attributes, and hard links become

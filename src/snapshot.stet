@@ -32,17 +32,50 @@ pub fn Snapshot.load(path: Path) -> Snapshot {
   }
 
   saved = io.Folder.open_to_read(path)
-  entries = saved.walk(enter: _ => true).map(found => read_entry(saved, found.name))
+  listing = saved.walk(enter: _ => true)
+  max_bytes = half_of_memory()
+  refuse_too_large(saved, listing, max_bytes)
+
+  // A file may have grown since it was listed.
+  var entries = List<Entry>(), room = max_bytes
+  for found in listing {
+    invariant room >= 0 and entries.sum(entry => entry.file_size()) + room == max_bytes
+
+    entry = read_entry(saved, found.name, room)
+    room -= entry.file_size()
+    entries.push(entry)
+  }
+
   refuse_links_out(entries)
   Snapshot { entries }
 }
 
-fn read_entry(saved: io.Folder, name: Str) -> Entry {
+fn half_of_memory() -> Size {
+  match Machine.memory() {
+    :ok(memory) => memory.total / 2
+    :failed(cause) => fail error.other("can't tell how much memory this machine has: {cause}")
+  }
+}
+
+fn refuse_too_large(saved: io.Folder, listing: [io.Entry], max_bytes: Int) {
+  files = listing.filter(found => found.stat.kind is :file)
+  largest = files.max_by(file => file.stat.size) else return
+
+  // Two sparse files can be longer than an Int can count.
+  if files.sum(file => i128(file.stat.size)) > max_bytes {
+    path = saved.name_of(largest.name)
+    fail error.other(
+      "the saved files need more than half of this machine's memory, and the largest is {path}"
+    )
+  }
+}
+
+fn read_entry(saved: io.Folder, name: Str, max_bytes: Int) -> Entry {
   stop_if_interrupted()
   details = file_details.metadata_in(saved, name) else fail saved.error(name, :missing)
   content: Content = match details.kind {
     :folder => :folder
-    :file => :file(saved.read(name))
+    :file => :file(saved.read(name, max_bytes))
     :link => :link(file_details.link_target_in(saved, name))
     else => fail error.other("{saved.name_of(name)} isn't a file, a folder or a link")
   }
