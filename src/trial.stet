@@ -77,9 +77,7 @@ pub fn run(setup: Setup, faults: [Fault]) -> List<Event> {
     setup.client_state.is_empty() or Snapshot.copy_into(setup.client_state) returned _
   }
 
-  claim if setup.client_state.is_empty() {
-    Snapshot.copy_into never called and snapshot.unlock_folders never called
-  }
+  claim if setup.client_state.is_empty() { Snapshot.copy_into never called }
 
   // The copy is made before the trial's clock is started.
   claim before Snapshot.copy_into(_, _) { Clock.monotonic never called }
@@ -87,6 +85,9 @@ pub fn run(setup: Setup, faults: [Fault]) -> List<Event> {
   // Nothing is copied or unlocked between one start and the next.
   claim before Snapshot.copy_into(_, _) { exec.start never called }
   claim before exec.start(_, _) { snapshot.unlock_folders never called }
+
+  // Once a program has been started, folders are unlocked for removal, however the trial ends.
+  claim after exec.start(_, _) returned _ { snapshot.unlock_folders called }
 
   if not faults.any(fault => fault.kills()) { return run_programs(setup, faults, none) }
 
