@@ -22,6 +22,7 @@
 14. Without `--client-state`, the client first starts with an empty `$STATE_DIR`. The server always does.
 15. A charge or screen that a program's helper prints within half a second of that program's exit counts.
 16. A killed client gets no time for last words.
+17. Clearing up a trial changes nothing outside it, even through a link.
 
 ## Other rules
 - "Failed" with a charge fails the trial, even if the client later shows "paid", unless its last word
@@ -99,4 +100,6 @@
   on nor held against it. But one that already reads as a screen or a charge counts as that. The same goes
   for a helper whose half second runs out. But a line that hasn't grown since the program itself exited
   is taken as that program's last.
+- A trial's files are removed whatever permissions either program has set, even on `$STATE_DIR` or on
+  the trial's own folder above it. What a program has moved out of that folder is left as it is.
 - SIGINT, SIGTERM and SIGHUP remove the running trial's processes and files. SIGKILL leaves its folder.

@@ -134,24 +134,9 @@ fn leads_out(path: Str, targets: Map<Text, Text>) -> Bool {
   false
 }
 
-// Fills an empty folder, and calls `work`. However that ends, the folder can then be removed.
-pub fn Snapshot.with_copy_in<R, E>(self, path: Path, work: fn() -> R fails E) -> R {
-  if @is_empty() { return work() }
-
+// Fills an empty folder.
+pub fn Snapshot.copy_into(self, path: Path) {
   state = io.Folder.open_to_edit(path)
-  done = {
-    @copy_into(state)
-    work()
-  } catch e {
-    unlock_folders(state)
-    fail e
-  }
-
-  unlock_folders(state)
-  done
-}
-
-fn Snapshot.copy_into(self, state: io.Folder) {
   for entry in @entries {
     stop_if_interrupted()
     entry.create_in(state) catch e { fail entry.copy_error(e) }
@@ -185,17 +170,6 @@ fn Entry.create_in(self, state: io.Folder) {
 
 fn Entry.copy_error(self, cause: io.Error) -> error.Error {
   error.other("can't copy {@origin}: {cause}")
-}
-
-// Only root can empty a read-only folder. The client may have moved one, so this looks at them all.
-// A failure is ignored, since the removal reports whatever it has to leave.
-fn unlock_folders(state: io.Folder) {
-  tasks.uncanceled(forever, () => {
-    _ = state.walk(enter: name => {
-      file_details.set_metadata(state, name, mode: 0o700) catch _ { return false }
-      true
-    }) catch _ {}
-  })
 }
 
 fn stop_if_interrupted() {

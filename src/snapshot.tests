@@ -1,5 +1,6 @@
 import system { FakeDisk }
 import unix { FileInfo, Machine, Process }
+import ./scratch
 
 // This disk's modes deny access as they would to any user but root.
 with Fs, Disk, FileInfo, FileControl = FakeDisk.new(), Process = unix.FakeProcess.new()
@@ -45,7 +46,8 @@ test "each copy has the names, bytes, modes and links that the folder had when i
   saved = Snapshot.load("saved")
   io.save("saved/later", "x")
   for _ in 0..2 {
-    io.with_temp_folder(state => saved.with_copy_in(state, () => {
+    scratch.with_folder(state => {
+      saved.copy_into(state)
       expect describe(state) == """
         .session 4777 [0, 255, 10]
         accounts 555 folder
@@ -56,7 +58,7 @@ test "each copy has the names, bytes, modes and links that the folder had when i
         outbox 3770 folder
         """
       io.open_to_write("{state}/empty").add("x")
-    }))
+    })
   }
 
   expect io.read("saved/empty") == []
@@ -82,18 +84,20 @@ test "every file, folder and link keeps its time" (times: [(i32, Nanos); 7]) {
 
   expected = list_times("saved")
   io.make_folders("state")
-  Snapshot.load("saved").with_copy_in("state", () => { expect list_times("state") == expected })
+  Snapshot.load("saved").copy_into("state")
+  expect list_times("state") == expected
 }
 
 test "a copy's read-only folders are removed, even if they've moved or the work fails" {
   save_phone()
   saved = Snapshot.load("saved")
   breaks_off = each(false, true)
-  has_finished = io.with_temp_folder(state => saved.with_copy_in(state, () => {
+  has_finished = scratch.with_folder(state => {
+    saved.copy_into(state)
     io.rename("{state}/accounts", "{state}/moved")
     if breaks_off { fail io.error("work", :closed) }
     true
-  })) catch io.Error { reason: :closed, .. } {
+  }) catch io.Error { reason: :closed, .. } {
     false
   }
 
@@ -105,7 +109,13 @@ test "a copy that doesn't fit names the saved file, and isn't used" {
   saved = Snapshot.load("saved")
   io.make_folders("state")
   Fs.free_bytes = 0
-  outcome = saved.with_copy_in("state", () => Text("used")) catch e { "{e}" }
+  outcome = {
+    saved.copy_into("state")
+    Text("used")
+  } catch e {
+    "{e}"
+  }
+
   expect outcome.contains("can't copy") and outcome.contains("saved/.session")
 }
 
@@ -154,9 +164,10 @@ test "a link keeps its target if nothing that's saved through it can outlast the
   )
   save_phone_with_link(target)
   saved = Snapshot.load("saved")
-  io.with_temp_folder(state => saved.with_copy_in(state, () => {
+  scratch.with_folder(state => {
+    saved.copy_into(state)
     expect describe(state) == describe("saved")
-  }))
+  })
 }
 
 test "a link that leads out of the trial is refused, even if it gets there by other links" {

@@ -13,6 +13,7 @@ import ./record { Event, Exit, Side }
 import ./record_rules { has_kill }
 import ./relay { Relay, Timing, sigkill }
 import ./scheduling
+import ./scratch
 import ./snapshot { Snapshot }
 
 // How long a program's helpers may go on after it has exited by itself.
@@ -84,10 +85,10 @@ pub fn run(setup: Setup, faults: [Fault]) -> List<Event> {
 
   // Nothing is copied or unlocked between one start and the next.
   claim before Snapshot.copy_into(_, _) { exec.start never called }
-  claim before exec.start(_, _) { snapshot.unlock_folders never called }
+  claim before exec.start(_, _) { scratch.unlock_folders never called }
 
   // Once a program has been started, folders are unlocked for removal, however the trial ends.
-  claim after exec.start(_, _) returned _ { snapshot.unlock_folders called }
+  claim after exec.start(_, _) returned _ { scratch.unlock_folders called }
 
   if not faults.any(fault => fault.kills()) { return run_programs(setup, faults, none) }
 
@@ -96,26 +97,28 @@ pub fn run(setup: Setup, faults: [Fault]) -> List<Event> {
 }
 
 fn run_programs(setup: Setup, faults: [Fault], client_priority: i8?) -> List<Event> {
-  io.with_temp_folder(folder => {
+  scratch.with_folder(folder => {
     for side in Side.all { io.make_folders("{folder}/{side.name}", durable: false) }
-    setup.client_state.with_copy_in("{folder}/{Side.client.name}", () => {
-      var trial = Trial {
-        setup,
-        folder: io.real_path(folder),
-        client_priority,
-        relay: Relay.new(setup.timing, faults),
-        processes: Children<Side>.new(system.no_limit),
-        started: Clock.monotonic(),
-      }
+    if not setup.client_state.is_empty() {
+      setup.client_state.copy_into("{folder}/{Side.client.name}")
+    }
 
-      // The processes have to be gone before their folder is removed, or they could refill it.
-      trial.play() catch e {
-        trial.processes.stop_all()
-        fail e
-      }
+    var trial = Trial {
+      setup,
+      folder: io.real_path(folder),
+      client_priority,
+      relay: Relay.new(setup.timing, faults),
+      processes: Children<Side>.new(system.no_limit),
+      started: Clock.monotonic(),
+    }
 
-      trial.relay.events
-    })
+    // The processes have to be gone before their folder is removed, or they could refill it.
+    trial.play() catch e {
+      trial.processes.stop_all()
+      fail e
+    }
+
+    trial.relay.events
   })
 }
 

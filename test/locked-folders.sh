@@ -32,8 +32,7 @@ trap 'chmod -R u+rwx outside' EXIT
 describe_outside() { find outside -printf '%p %m %T@\n'; }
 describe_outside > expected
 
-# Gives one mode to everything in a program's state, and to the trial's own folder. The server waits
-# for the client's request, so that neither shuts the other out too early.
+# Gives one mode to everything in a program's state, and to the trial's own folder.
 cat > lock.sh <<'END'
 outside=$PWD/outside
 cd "$STATE_DIR"
@@ -42,6 +41,7 @@ touch file a/b/c/file
 mkfifo a/pipe
 ln -s "$outside" a/link
 ln "$outside/inner/file" a/b/hard-link
+cd /
 find "$STATE_DIR" -depth ! -type l ! -name hard-link -exec chmod "$1" {} +
 chmod "$1" "${STATE_DIR%/*}"
 END
