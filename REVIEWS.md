@@ -1,4 +1,6 @@
 # Reviews
+Bugs 1 to 4 and gaps 1, 2, 6 and 9 have since been settled, by the ticket "Lost charges and screens,
+late kills, and three faults with folders".
 
 ## 2027-01-08, of f2335aa
 Tried on the built rig, as root, on an idle machine with four processors:
