@@ -37,7 +37,7 @@ fn run_on(processors: [Int]) {
 }
 
 pub const late_kill_warning =
-  "a client behind a pipe or setsid outruns its kills, " + "unless it pauses 20 ms after each line"
+  "a client behind a pipe or setsid outruns its kills, unless it pauses 20 ms after each line"
 
 // A pipe puts another process between the client's line and the rig, and setsid puts one between
 // the rig and the kill. This goes by the text alone, and doesn't parse it as the shell would.
