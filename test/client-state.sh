@@ -1,23 +1,18 @@
 #!/bin/sh
-# Starts real clients from a saved folder, and checks each whole report. A client pauses before each
-# line, so that the order holds on a slow machine.
+# Starts real clients from a saved folder, and checks each whole report.
 set -eu
-. "$(dirname "$0")/helpers.sh"
+. "$(dirname "$0")/common.sh"
 
 # This server spoils any trial in which it doesn't start empty.
 cat > server.sh <<'END'
 [ -z "$(ls -A "$STATE_DIR")" ] || exit 1
-while read -r verb key; do
-  if [ ! -e "$STATE_DIR/$key" ]; then : > "$STATE_DIR/$key"; echo "@charge $key"; fi
-  echo "ok $key"
-done
+. support/once-per-key-server.sh
 END
 
 # The client is signed in for every trial.
 mkdir saved
 echo ann > saved/token
-cat > client.sh <<'END'
-say() { sleep 0.2; echo "$1"; }
+write_client 0.2 <<'END'
 read -r token < "$STATE_DIR/token" || { say "@screen failed Please sign in"; exit; }
 say "pay $token"
 if read -r -t 1; then say "@screen paid"; else say "@screen unknown"; fi
@@ -45,8 +40,7 @@ END
 
 # After a kill, this client takes last week's receipt for today's.
 echo 'ok k0' > saved/receipt
-cat > client.sh <<'END'
-say() { sleep 0.2; echo "$1"; }
+write_client 0.2 <<'END'
 cd "$STATE_DIR"
 if [ -e begun ] && [ -e receipt ]; then say "@screen paid"; sleep 0.2; exit; fi
 : > begun
@@ -75,8 +69,7 @@ END
 # A restart copies nothing, so what was changed or deleted stays that way.
 echo 40 > saved/starts
 echo 5.00 > saved/draft
-cat > client.sh <<'END'
-say() { sleep 0.2; echo "$1"; }
+write_client 0.2 <<'END'
 cd "$STATE_DIR"
 read -r n < starts; n=$((n + 1)); echo $n > starts
 if [ -e draft ]; then rm draft; verb=pay; else verb=resume; fi
@@ -128,8 +121,7 @@ mkdir -p 'old phone/cards/main card'
 echo ann > 'old phone/.session'
 printf 4242 > 'old phone/cards/main card/number'
 : > 'old phone/empty'
-cat > client.sh <<'END'
-say() { sleep 0.2; echo "$1"; }
+write_client 0.2 <<'END'
 cd "$STATE_DIR"
 say "pay $(cat .session)-$(cat "cards/main card/number")-$(wc -c < empty)-$(ls -A | wc -l)"
 if read -r -t 1; then say "@screen paid"; else say "@screen unknown"; fi
@@ -169,8 +161,7 @@ END
 # Without the option, the client starts empty. This one also prepares the next case's folder.
 mkdir -p saved/accounts/ann
 echo 4242 > saved/accounts/ann/card
-cat > client.sh <<'END'
-say() { sleep 0.2; echo "$1"; }
+write_client 0.2 <<'END'
 ln -sfn accounts/ann saved/current; mkdir -p saved/outbox; chmod 750 saved/outbox; chmod 600 saved/accounts/ann/card
 say "pay files-$(ls -A "$STATE_DIR" | wc -l)"
 if read -r -t 1; then say "@screen paid"; else say "@screen unknown"; fi
@@ -208,8 +199,7 @@ This was not a whole rehearsal.
 END
 
 # Links, permissions and empty folders are kept.
-cat > client.sh <<'END'
-say() { sleep 0.2; echo "$1"; }
+write_client 0.2 <<'END'
 cd "$STATE_DIR"
 say "pay $(readlink current | tr / _)-$(cat current/card)-$(stat -c %a accounts/ann/card)-$(stat -c %a outbox)"
 if read -r -t 1; then say "@screen paid"; else say "@screen unknown"; fi
@@ -257,8 +247,7 @@ ln -s receipts/last aged/receipt
 touch -d @1700000000.25 aged/receipts/last
 touch -d @1600000000 aged/receipts
 touch -h -d @1500000000 aged/receipt
-cat > client.sh <<'END'
-say() { sleep 0.2; echo "$1"; }
+write_client 0.2 <<'END'
 cd "$STATE_DIR"
 echo @screen unknown $(stat -c %.2Y receipts/last receipts receipt)
 if [ -n "$(find receipts/last -mmin -10)" ]; then say "@screen paid"; exit; fi

@@ -2,7 +2,7 @@
 # Checks that a server may say goodbye after the client has gone, and that a disturbed trial may pass
 # with none of the server's messages heard.
 set -eu
-. "$(dirname "$0")/helpers.sh"
+. "$(dirname "$0")/common.sh"
 
 cat > client.sh <<'END'
 echo "pay 1"; sleep 0.05
@@ -11,10 +11,7 @@ sleep 0.05
 END
 
 cat > server.sh <<'END'
-while read -r _ key; do
-  [ -e "$STATE_DIR/$key" ] || { : > "$STATE_DIR/$key"; echo "@charge $key"; }
-  echo "ok $key"
-done
+. support/once-per-key-server.sh
 echo bye
 END
 

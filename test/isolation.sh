@@ -1,7 +1,7 @@
 #!/bin/sh
 # Checks that no file or process outlives its trial, even when the rig is interrupted.
 set -eu
-. "$(dirname "$0")/helpers.sh"
+. "$(dirname "$0")/common.sh"
 mkdir scratch
 export TMPDIR="$PWD/scratch"
 

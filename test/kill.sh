@@ -1,7 +1,7 @@
 #!/bin/sh
 # Checks that a client is really killed, and has no chance to save anything on its way out.
 set -eu
-. "$(dirname "$0")/helpers.sh"
+. "$(dirname "$0")/common.sh"
 
 # The first start stays until it's killed, and leaves last words if it's given a signal that it can
 # catch, or sees its input end. A restart exits at once. The two clean trials have to end by
@@ -49,15 +49,9 @@ expect_exit 1 "$PROGRAM" --client 'sh late-saver.sh' --server examples/server.sh
 expect_text 'FAIL  kill-after:c1      2 charges'
 
 # The pause works behind a pipe too. The rig can't see it, so it warns, but not in the report.
-cat > server.sh <<'END'
-while read -r verb key; do
-  if [ ! -e "$STATE_DIR/$key" ]; then : > "$STATE_DIR/$key"; echo "@charge $key"; fi
-  echo "ok $key"
-done
-END
+cp support/once-per-key-server.sh server.sh
 
-cat > client.sh <<'END'
-say() { sleep 0.2; echo "$1"; }
+write_client 0.2 <<'END'
 cd "$STATE_DIR"
 if [ -e key ]; then read -r key < key; elif [ -e begun ]; then key=k2; else key=k1; fi
 : > begun

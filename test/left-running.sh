@@ -1,7 +1,7 @@
 #!/bin/sh
 # Checks what becomes of the helpers that a program leaves running when it exits.
 set -eu
-. "$(dirname "$0")/helpers.sh"
+. "$(dirname "$0")/common.sh"
 
 # This server charges through a worker, which it doesn't wait for.
 cat > server.sh <<'END'
@@ -10,8 +10,7 @@ while read -r verb key; do
 done
 END
 
-cat > client.sh <<'END'
-say() { sleep 0.05; echo "$1"; }
+write_client 0.05 <<'END'
 say "pay k1"
 if read -r -t 1; then say "@screen paid"; else say "@screen failed"; fi
 END
@@ -34,12 +33,7 @@ This was not a whole rehearsal.
 3 trials: 2 passed, 1 failed, 0 inconclusive
 END
 
-cat > server.sh <<'END'
-while read -r verb key; do
-  if [ ! -e "$STATE_DIR/$key" ]; then : > "$STATE_DIR/$key"; echo "@charge $key"; fi
-  echo "ok $key"
-done
-END
+cp support/once-per-key-server.sh server.sh
 
 # This client prints through a slow logger.
 cat > client.sh <<'END'
@@ -73,8 +67,7 @@ while kill -0 "$1" 2> /dev/null; do sleep 0.01; done
 [ -e "$STATE_DIR/done.$1" ] || { sleep 0.3; echo "@screen failed"; }
 END
 
-cat > client.sh <<'END'
-say() { sleep 0.05; echo "$1"; }
+write_client 0.05 <<'END'
 setsid bash helper.sh $$ &
 bash helper.sh $$ &
 say "pay k1"
@@ -91,9 +84,12 @@ This was not a whole rehearsal.
 END
 
 # Each program leaves a helper that's too slow to be heard.
-echo '(sleep 2; echo "@charge late") &' >> server.sh
-cat > client.sh <<'END'
-say() { sleep 0.05; echo "$1"; }
+cat > server.sh <<'END'
+. support/once-per-key-server.sh
+(sleep 2; echo "@charge late") &
+END
+
+write_client 0.05 <<'END'
 say "pay k1"
 if read -r -t 1; then say "@screen paid"; else say "@screen unknown"; fi
 (sleep 2; echo "@screen failed") &

@@ -1,7 +1,7 @@
 #!/bin/sh
 # Checks that a trial's folder is removed whatever permissions its programs set.
 set -eu
-. "$(dirname "$0")/helpers.sh"
+. "$(dirname "$0")/common.sh"
 mkdir scratch
 export TMPDIR="$PWD/scratch"
 

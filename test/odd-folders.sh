@@ -1,7 +1,7 @@
 #!/bin/sh
 # Gives --client-state folders that are odd, hostile or large.
 set -eu
-. "$(dirname "$0")/helpers.sh"
+. "$(dirname "$0")/common.sh"
 mkdir scratch
 export TMPDIR="$PWD/scratch"
 

@@ -1,7 +1,7 @@
 #!/bin/sh
 # Rehearses the programs in examples/ with the built rig, $PROGRAM.
 set -eu
-. "$(dirname "$0")/helpers.sh"
+. "$(dirname "$0")/common.sh"
 
 expect_exit 0 "$PROGRAM" --client examples/careful-client.sh --server examples/server.sh
 expect_text '15 trials: 15 passed'

@@ -2,7 +2,7 @@
 # Checks that a client which is to be killed can't run while the rig does, and that the other trials
 # run their programs as the user would. slow/late-saver.sh measures how well that works.
 set -eu
-. "$(dirname "$0")/helpers.sh"
+. "$(dirname "$0")/common.sh"
 
 # Logs the processors that this start may use, then the rig's, and then its niceness.
 cat > describe.sh <<'END'

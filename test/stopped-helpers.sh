@@ -1,7 +1,7 @@
 #!/bin/sh
 # Stops programs that have exited, but whose helpers are still within their half second.
 set -eu
-. "$(dirname "$0")/helpers.sh"
+. "$(dirname "$0")/common.sh"
 mkdir scratch
 export TMPDIR="$PWD/scratch"
 

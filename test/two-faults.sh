@@ -1,19 +1,13 @@
 #!/bin/sh
 # Reruns trials that have two disturbances, with clients that retry and recover, and checks each whole
-# report. A client pauses before each line, so that the order holds on a slow machine.
+# report.
 set -eu
-. "$(dirname "$0")/helpers.sh"
+. "$(dirname "$0")/common.sh"
 
-cat > server.sh <<'END'
-while read -r verb key; do
-  if [ "$verb" = pay ] && [ ! -e "$STATE_DIR/$key" ]; then : > "$STATE_DIR/$key"; echo "@charge $key"; fi
-  if [ -e "$STATE_DIR/$key" ]; then echo "ok $key"; else echo "none $key"; fi
-done
-END
+cp support/once-per-key-server.sh server.sh
 
 # A restarted client asks about its payment, and takes silence for a no.
-cat > client.sh <<'END'
-say() { sleep 0.2; echo "$1"; }
+write_client 0.2 <<'END'
 key=k1
 if [ -e "$STATE_DIR/begun" ]; then
   say "status k1"
@@ -52,8 +46,7 @@ This was not a whole rehearsal.
 END
 
 # A message that's lost or held back doesn't overtake a delayed one.
-cat > client.sh <<'END'
-say() { sleep 0.2; echo "$1"; }
+write_client 0.2 <<'END'
 shown=unknown
 for _ in 1 2 3; do
   say "pay k"
@@ -115,8 +108,7 @@ This was not a whole rehearsal.
 END
 
 # A client gives up after one retry. A kill doesn't free its held request.
-cat > client.sh <<'END'
-say() { sleep 0.2; echo "$1"; }
+write_client 0.2 <<'END'
 shown=failed
 for _ in 1 2; do
   say "pay k"
@@ -192,8 +184,7 @@ This was not a whole rehearsal.
 END
 
 # All three starts share one $STATE_DIR, and the third tells a lie.
-cat > client.sh <<'END'
-say() { sleep 0.2; echo "$1"; }
+write_client 0.2 <<'END'
 echo >> "$STATE_DIR/starts"
 if [ "$(wc -l < "$STATE_DIR/starts")" -gt 2 ]; then say "@screen failed"; sleep 0.2; exit; fi
 say "pay k"
@@ -226,8 +217,7 @@ This was not a whole rehearsal.
 END
 
 # The second step never comes.
-cat > client.sh <<'END'
-say() { sleep 0.2; echo "$1"; }
+write_client 0.2 <<'END'
 shown=unknown
 for _ in 1 2; do
   say "pay k"

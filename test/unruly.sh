@@ -1,7 +1,7 @@
 #!/bin/sh
 # Gives the rig programs that flood it, never stop, or send large and binary messages.
 set -eu
-. "$(dirname "$0")/helpers.sh"
+. "$(dirname "$0")/common.sh"
 
 for flood in 'yes pay' 'yes log >&2' 'cat /dev/zero'; do
   expect_exit 2 "$PROGRAM" --client "$flood" --server cat

@@ -1,5 +1,14 @@
 # Shared by the scripts in this folder, each of which starts in an empty folder of its own.
-ln -s "$(cd "$(dirname "$0")/../examples" && pwd)" examples
+test_folder=$(cd "$(dirname "$0")" && pwd)
+ln -s "$test_folder/../examples" examples
+ln -s "$test_folder/support" support
+
+# Writes client.sh from standard input, and gives it `say`, which pauses and then prints a line. Takes
+# the pause in seconds. It keeps the order of an exchange the same on a slow machine.
+write_client() {
+  echo "say() { sleep $1; echo \"\$1\"; }" > client.sh
+  cat >> client.sh
+}
 
 fail() {
   echo "$1"
