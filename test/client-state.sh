@@ -1,5 +1,5 @@
 #!/bin/sh
-# Starts real clients from a saved folder, and checks each whole report.
+# Starts real clients from a saved folder, and checks each whole report. Each case makes its own folder.
 set -eu
 . "$(dirname "$0")/common.sh"
 
@@ -10,8 +10,8 @@ cat > server.sh <<'END'
 END
 
 # The client is signed in for every trial.
-mkdir saved
-echo ann > saved/token
+mkdir signed-in
+echo ann > signed-in/token
 write_client 0.2 <<'END'
 read -r token < "$STATE_DIR/token" || { say "@screen failed Please sign in"; exit; }
 say "pay $token"
@@ -19,7 +19,7 @@ if read -r -t 1; then say "@screen paid"; else say "@screen unknown"; fi
 sleep 0.2
 END
 
-expect_report 0 --client-state saved <<'END'
+expect_report 0 --client-state signed-in <<'END'
 pass  clean              1 charge, shows paid
 pass  clean-again        1 charge, shows paid
 pass  lose:c1            0 charges, shows unknown; c1 lost
@@ -39,7 +39,8 @@ pass  kill-after:screen1 1 charge, shows paid; client restarted
 END
 
 # After a kill, this client takes last week's receipt for today's.
-echo 'ok k0' > saved/receipt
+mkdir used
+echo 'ok k0' > used/receipt
 write_client 0.2 <<'END'
 cd "$STATE_DIR"
 if [ -e begun ] && [ -e receipt ]; then say "@screen paid"; sleep 0.2; exit; fi
@@ -49,7 +50,7 @@ if read -r -t 1 reply; then echo "$reply" > receipt; say "@screen paid"; else sa
 sleep 0.2
 END
 
-expect_report 1 --client-state saved --only kill-before:c1 <<'END'
+expect_report 1 --client-state used --only kill-before:c1 <<'END'
 pass  clean              1 charge, shows paid
 pass  clean-again        1 charge, shows paid
 FAIL  kill-before:c1     0 charges, shows paid; c1 dies with the client; client restarted
@@ -67,8 +68,9 @@ This was not a whole rehearsal.
 END
 
 # A restart copies nothing, so what was changed or deleted stays that way.
-echo 40 > saved/starts
-echo 5.00 > saved/draft
+mkdir drafted
+echo 40 > drafted/starts
+echo 5.00 > drafted/draft
 write_client 0.2 <<'END'
 cd "$STATE_DIR"
 read -r n < starts; n=$((n + 1)); echo $n > starts
@@ -78,7 +80,7 @@ if read -r -t 1; then say "@screen paid"; else say "@screen unknown"; fi
 sleep 0.2
 END
 
-expect_report 0 --client-state saved --only kill-before:c1+kill-before:c2 -v <<'END'
+expect_report 0 --client-state drafted --only kill-before:c1+kill-before:c2 -v <<'END'
 pass  clean              1 charge, shows paid
     c1   client -> server: pay k41
          CHARGE: k41
@@ -158,11 +160,8 @@ This was not a whole rehearsal.
 3 trials: 3 passed, 0 failed, 0 inconclusive
 END
 
-# Without the option, the client starts empty. This one also prepares the next case's folder.
-mkdir -p saved/accounts/ann
-echo 4242 > saved/accounts/ann/card
+# Without the option, the client starts empty.
 write_client 0.2 <<'END'
-ln -sfn accounts/ann saved/current; mkdir -p saved/outbox; chmod 750 saved/outbox; chmod 600 saved/accounts/ann/card
 say "pay files-$(ls -A "$STATE_DIR" | wc -l)"
 if read -r -t 1; then say "@screen paid"; else say "@screen unknown"; fi
 sleep 0.2
@@ -199,6 +198,11 @@ This was not a whole rehearsal.
 END
 
 # Links, permissions and empty folders are kept.
+mkdir -p linked/accounts/ann linked/outbox
+echo 4242 > linked/accounts/ann/card
+ln -s accounts/ann linked/current
+chmod 600 linked/accounts/ann/card
+chmod 750 linked/outbox
 write_client 0.2 <<'END'
 cd "$STATE_DIR"
 say "pay $(readlink current | tr / _)-$(cat current/card)-$(stat -c %a accounts/ann/card)-$(stat -c %a outbox)"
@@ -206,7 +210,7 @@ if read -r -t 1; then say "@screen paid"; else say "@screen unknown"; fi
 sleep 0.2
 END
 
-expect_report 0 --client-state saved --only lose:c1 -v <<'END'
+expect_report 0 --client-state linked --only lose:c1 -v <<'END'
 pass  clean              1 charge, shows paid
     c1   client -> server: pay accounts_ann-4242-600-750
          CHARGE: accounts_ann-4242-600-750

@@ -28,6 +28,9 @@ expect_exit() {
   sed -i '/^Exec: a child started with group: :tree exited, /d' out
 }
 
+# Runs the rig with its report in the file `report`, so that `expect_exit` only saves standard error.
+save_report() { "$@" > report; }
+
 expect_text() { grep -qF -- "$1" out || fail "expected '$1' in:"; }
 
 expect_count() {
@@ -53,8 +56,18 @@ expect_report() {
 
 # Checks that a --client-state is refused before anything runs. Takes it and the path at fault.
 expect_refusal() {
-  code=0
-  "$PROGRAM" --client 'touch ran' --server 'touch ran' --client-state "$1" > report 2> out || code=$?
-  [ $code = 2 ] && [ ! -s report ] && [ ! -e ran ] || fail "expected $1 to be refused:"
+  expect_exit 2 save_report "$PROGRAM" --client 'touch ran' --server 'touch ran' --client-state "$1"
+  [ ! -s report ] && [ ! -e ran ] || fail "expected $1 to be refused:"
   expect_text "$2"
+}
+
+# Has the rig make its trials' folders in scratch/, where the script can see what it leaves.
+keep_trials_in_scratch() {
+  mkdir scratch
+  export TMPDIR="$PWD/scratch"
+}
+
+# Checks that no trial has left a file. It may be given what was run, to name that if it fails.
+expect_nothing_left() {
+  [ -z "$(ls -A "$TMPDIR")" ] || fail "files were left behind${1:+ by $1}: $(ls -A "$TMPDIR")"
 }

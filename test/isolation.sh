@@ -2,8 +2,7 @@
 # Checks that no file or process outlives its trial, even when the rig is interrupted.
 set -eu
 . "$(dirname "$0")/common.sh"
-mkdir scratch
-export TMPDIR="$PWD/scratch"
+keep_trials_in_scratch
 
 # Each start leaves files, and a daemon that holds a lock and has left its process group. A start
 # that gets the lock knows that the last daemon is dead.
@@ -21,7 +20,7 @@ server='sh messy.sh server; examples/server.sh'
 
 expect_clean() {
   [ ! -e problems ] || fail "$(cat problems)"
-  [ -z "$(ls -A scratch)" ] || fail "files were left behind: $(ls -A scratch)"
+  expect_nothing_left
   flock -n client.lock true && flock -n server.lock true || fail 'a process was left behind'
 }
 

@@ -61,7 +61,7 @@ echo "$key" > key
 if read -r -t 1; then say "@screen paid"; else say "@screen unknown"; fi
 END
 
-expect_exit 1 sh -c '"$@" > report' - "$PROGRAM" --client 'bash client.sh | tee -a client.log' \
+expect_exit 1 save_report "$PROGRAM" --client 'bash client.sh | tee -a client.log' \
   --server 'bash server.sh' --only kill-after:c1
 diff - report <<'END'
 pass  clean              1 charge, shows paid

@@ -110,7 +110,7 @@ echo 'sleep 0.1; echo @charge k1; printf "@charge k2"' > server-lines.sh
 
 # Takes a way to run `sh $lines`, and a way to end.
 rehearse_with() {
-  expect_exit 1 sh -c '"$@" > report' - "$PROGRAM" --only lose:c1 \
+  expect_exit 1 save_report "$PROGRAM" --only lose:c1 \
     --client "export lines=client-lines.sh; $1 $2" \
     --server "export lines=server-lines.sh; cat > /dev/null; $1 $2"
 }

@@ -2,8 +2,7 @@
 # Checks that a trial's folder is removed whatever permissions its programs set.
 set -eu
 . "$(dirname "$0")/common.sh"
-mkdir scratch
-export TMPDIR="$PWD/scratch"
+keep_trials_in_scratch
 
 # Without its capabilities, root has to obey permissions like any other user.
 obediently() {
@@ -15,8 +14,6 @@ if ! obediently sh -c '! touch probe/file' 2> /dev/null; then
   echo "file permissions can't be enforced here" > "$SKIP_FILE"
   exit
 fi
-
-expect_nothing_left() { [ -z "$(ls -A scratch)" ] || fail "files were left behind by: $1"; }
 
 lock='mkdir -p $STATE_DIR/c; touch $STATE_DIR/c/f; chmod 555 $STATE_DIR/c'
 expect_exit 0 obediently "$PROGRAM" --client "$lock; examples/careful-client.sh" \
@@ -48,7 +45,7 @@ END
 
 # Takes the exit code, what the client does, what the server does, and any more options.
 expect_cleared_up() {
-  expect_exit "$1" obediently sh -c 'export RIG=$$; exec "$@"' - "$PROGRAM" --only double:c1 \
+  expect_exit "$1" obediently sh support/with-rig-pid.sh "$PROGRAM" --only double:c1 \
     --client "set -e; $2; echo pay; read -r _; echo @screen unknown" \
     --server "set -e; read -r _; $3; echo ok; cat > /dev/null" ${4-}
   expect_nothing_left "$*"

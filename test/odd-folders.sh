@@ -2,8 +2,7 @@
 # Gives --client-state folders that are odd, hostile or large.
 set -eu
 . "$(dirname "$0")/common.sh"
-mkdir scratch
-export TMPDIR="$PWD/scratch"
+keep_trials_in_scratch
 
 # Takes a folder and a check for the client to make at each start, and expects three passes.
 expect_passes() {
@@ -14,8 +13,6 @@ expect_passes() {
   expect_text '3 trials: 3 passed'
   expect_nothing_left
 }
-
-expect_nothing_left() { [ -z "$(ls -A "$TMPDIR")" ] || fail 'files were left behind'; }
 
 # The copy is exact, whatever the names, the targets and the umask.
 cat > describe.sh <<'END'

@@ -13,7 +13,7 @@ END
 # Takes the processors that the rig is given, how much nicer than this script it is, how many starts
 # to expect, and any more options.
 check() {
-  expect_exit 0 taskset -c "$1" nice -n "$2" sh -c 'export RIG=$$; exec "$@"' - "$PROGRAM" -v \
+  expect_exit 0 taskset -c "$1" nice -n "$2" sh support/with-rig-pid.sh "$PROGRAM" -v \
     --client 'sh describe.sh; echo pay 1; timeout 1 head -n 1 > /dev/null; echo @screen unknown' \
     --server 'sh describe.sh; exec examples/server.sh' ${4-}
   awk '$1 == "pass" { trial = $2 } $2 == "logs:" { print trial, $0 }' out | tr -d '()' > starts

@@ -2,8 +2,7 @@
 # Stops programs that have exited, but whose helpers are still within their half second.
 set -eu
 . "$(dirname "$0")/common.sh"
-mkdir scratch
-export TMPDIR="$PWD/scratch"
+keep_trials_in_scratch
 
 # The client hasn't exited until its helper has, so this kill isn't too late.
 cat > helper.sh <<'END'
@@ -49,7 +48,7 @@ expect_exit 2 "$PROGRAM" --client "$lingering (sleep 0.05; yes) &" --server "$li
 expect_text 'the trial is abandoned'
 
 for signal in 15 9; do
-  expect_exit $((128 + signal)) sh -c 'export RIG=$$; exec "$@"' - "$PROGRAM" \
+  expect_exit $((128 + signal)) sh support/with-rig-pid.sh "$PROGRAM" \
     --client "$lingering (sleep 0.05; kill -$signal \$RIG) &" --server "$lingering"
 done
 
