@@ -83,6 +83,104 @@ This was not a whole rehearsal.
 3 trials: 3 passed, 0 failed, 0 inconclusive
 END
 
+# This client is only a launcher, so each kill finds just its helper, and isn't too late.
+write_client 0.05 <<'END'
+say "pay k1"
+if read -r -t 1; then say "@screen paid"; else say "@screen unknown"; fi
+END
+
+mv client.sh app.sh
+echo 'bash app.sh <&0 &' > client.sh
+expect_report 0 --only kill-before:c1 --only kill-after:c1 <<'END'
+pass  clean              1 charge, shows paid
+pass  clean-again        1 charge, shows paid
+pass  kill-before:c1     1 charge, shows paid; c1 dies with the client; client restarted
+pass  kill-after:c1      1 charge, shows paid; client restarted
+This was not a whole rehearsal.
+4 trials: 4 passed, 0 failed, 0 inconclusive
+END
+
+# This helper's time runs out partway through a second request, which isn't passed on.
+write_client 0.05 <<'END'
+say "pay k1"
+if read -r -t 1; then say "@screen paid"; else say "@screen unknown"; fi
+(sleep 0.15; printf "pay k2"; sleep 5; echo) &
+END
+
+expect_report 0 --only lose:c1 -v <<'END'
+pass  clean              1 charge, shows paid
+    c1   client -> server: pay k1
+         CHARGE: k1
+    s1   server -> client: ok k1
+         SCREEN paid
+         the client's line is cut short: pay k2
+         the client exits
+         the server's input is closed
+         the server exits
+
+pass  clean-again        1 charge, shows paid
+    c1   client -> server: pay k1
+         CHARGE: k1
+    s1   server -> client: ok k1
+         SCREEN paid
+         the client's line is cut short: pay k2
+         the client exits
+         the server's input is closed
+         the server exits
+
+pass  lose:c1            0 charges, shows unknown; c1 lost
+    c1   client -> server: pay k1  [LOST]
+         SCREEN unknown
+         the client's line is cut short: pay k2
+         the client exits
+         the server's input is closed
+         the server exits
+
+This was not a whole rehearsal.
+3 trials: 3 passed, 0 failed, 0 inconclusive
+END
+
+# But the same words are passed on if they're the client's own last line.
+write_client 0.05 <<'END'
+sleep 5 &
+say "pay k1"
+if read -r -t 1; then say "@screen paid"; else say "@screen unknown"; fi
+printf "pay k2"
+sleep 0.3
+END
+
+expect_report 1 --only lose:c2 <<'END'
+FAIL  clean              2 charges, shows paid; s2 unheard
+    ! The customer was charged more than once.
+    c1   client -> server: pay k1
+         CHARGE: k1
+    s1   server -> client: ok k1
+         SCREEN paid
+    c2   client -> server: pay k2
+         the client exits
+         the server's input is closed
+         CHARGE: k2
+    s2   server -> client: ok k2  [UNHEARD]
+         the server exits
+
+FAIL  clean-again        2 charges, shows paid; s2 unheard
+    ! The customer was charged more than once.
+    c1   client -> server: pay k1
+         CHARGE: k1
+    s1   server -> client: ok k1
+         SCREEN paid
+    c2   client -> server: pay k2
+         the client exits
+         the server's input is closed
+         CHARGE: k2
+    s2   server -> client: ok k2  [UNHEARD]
+         the server exits
+
+pass  lose:c2            1 charge, shows paid; c2 lost
+This was not a whole rehearsal.
+3 trials: 1 passed, 2 failed, 0 inconclusive
+END
+
 # Each program leaves a helper that's too slow to be heard.
 cat > server.sh <<'END'
 . support/once-per-key-server.sh

@@ -45,12 +45,14 @@ mkdir -p outer/scratch
 (TMPDIR=$PWD/outer/scratch && expect_passes outer \
   '[ "$(find "$STATE_DIR" | wc -l)" = 2 ] && touch outer/receipt')
 
-mkdir -p piped/inner linked/accounts
+mkdir -p piped/inner linked/accounts climbing/accounts
 mkfifo piped/inner/pipe
 ln -s "$PWD/linked/accounts" linked/current
+ln -s ../../../wallet climbing/accounts/current
 expect_refusal piped piped/inner/pipe
 expect_refusal piped/inner/pipe piped/inner/pipe
 expect_refusal linked linked/current
+expect_refusal climbing climbing/accounts/current
 expect_nothing_left
 
 # A database that reserves its size ahead takes no disk, but is too large to hold in memory.
