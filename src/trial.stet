@@ -1,5 +1,5 @@
 // Runs one trial with real processes. The relay makes the decisions, and this module carries them
-// out.
+// out. program.stet turns what each process does into the relay's input.
 import children { Children }
 import error
 import exec
@@ -8,16 +8,13 @@ import system
 import tasks
 import unix { ProcessControl }
 import ./fault { Fault }
-import ./protocol
-import ./record { Event, Exit, Side }
+import ./program { Program, helper_time }
+import ./record { Event, Side }
 import ./record_rules { has_kill }
-import ./relay { Relay, Timing, sigkill }
+import ./relay { Input, Relay, Timing }
 import ./scheduling
 import ./scratch
 import ./snapshot { Snapshot }
-
-// How long a program's helpers may go on after it has exited by itself.
-const helper_time = 500ms
 
 // Like a phone, the rig gives a program no chance to clean up.
 const hard_stop = exec.StopOptions { signal: :kill, grace: 0s }
@@ -39,13 +36,9 @@ type Trial {
   client_priority: i8?,
   relay: Relay,
   processes: Children<Side>,
+  // Each program that has been started, until its end is handled.
+  programs: Map<Side, Program> = Map(),
   started: MonotonicTime,
-  // The start of a line whose end hasn't come yet, for each stream of each program.
-  partial_lines: Map<(Side, children.Stream), List<u8>> = Map(),
-  // When each program's standard output last had anything to read.
-  last_output: Map<Side, Duration> = Map(),
-  // The programs that still had helpers when they were stopped, until their end is heard.
-  stopped_helpers: Set<Side> = Set(),
   output_bytes: Int = 0,
   // How many of the relay's events have been carried out.
   done: Int = 0,
@@ -162,80 +155,50 @@ fn Trial.start(edit self, side: Side) {
   if not @processes.add(side, started, stop: hard_stop) {
     panic("a program is only started when it isn't running")
   }
+
+  @programs[side] = Program.new(side)
 }
 
-fn Trial.stop(edit self, side: Side) {
+fn Trial.program(self, side: Side) -> edit Program {
+  @programs.get(side) else panic("each process has its program")
+}
+
+// Kills a program and its helpers, and waits for them to go. Nothing is relayed meanwhile, and the
+// program's end is handled later, like any other.
+//
+// The wait runs out after `hard_stop.after_kill`, as it could for a process that's stuck in a disk
+// call. This then returns as if there had been no helpers. If `processes` doesn't see the end
+// either, `Program.end` fails, and the rehearsal breaks off.
+fn Trial.kill_and_wait(edit self, side: Side) {
   child = @processes.child(side) else return
   @processes.stop(side)
 
   // This can't be asked once `processes` has collected the exit.
   had_helpers = tasks.limit_waits(hard_stop.after_kill, () => exec.wait_and_kill_leftovers(child))
-  if had_helpers == true { _ = @stopped_helpers.add(side) }
+  if had_helpers == true { @program(side).note_stopped_helpers() }
 }
 
 fn Trial.handle(edit self, news: children.Event<Side>) {
   match news {
-    :output(side, bytes) => @read_lines(side, :output, bytes)
-    :error(side, bytes) => @read_lines(side, :error, bytes)
+    :output(side, bytes) => @handle_output(side, :output, bytes)
+    :error(side, bytes) => @handle_output(side, :error, bytes)
     :writable(_) => {}
-    :exited(side, result) => @hear_exit(side, result)
-  }
-}
-
-fn Trial.hear_exit(edit self, side: Side, result: exec.RunResult) {
-  // A program hasn't exited until its helpers have, so a stop that takes them has killed it.
-  exit = if @stopped_helpers.swap_remove(side) {
-    Exit.signal(sigkill)
-  } else {
-    exit_of(side, result)
-  }
-
-  // A process that exits has finished its last line, but one that's killed may have had more to
-  // say.
-  had_more_to_say = exit is :signal(_) or @was_helper_cut_short(side, result)
-  for stream in children.Stream.all {
-    line = @partial_lines.swap_remove((side, stream)) else []
-    if line.is_empty() { continue }
-    if stream is :output and had_more_to_say and not protocol.is_report(side, line) {
-      @relay.hear(side, :cut_short(line), @elapsed())
-    } else {
-      @hear_line(side, stream, line)
+    :exited(side, result) => {
+      ended = @programs.swap_remove(side) else panic("each process has its program")
+      @tell_relay(side, ended.end(result, @elapsed()))
     }
   }
-
-  @relay.hear(side, :exited(exit), @elapsed())
 }
 
-// Whether the helpers ran out of time, and the last output came during it and so was theirs.
-fn Trial.was_helper_cut_short(self, side: Side, result: exec.RunResult) -> Bool {
-  ran_out = result.status is :exited(_) and not result.complete
-  ran_out and @last_output.get(side) is some(time) and @elapsed() - time < helper_time
-}
-
-fn Trial.read_lines(edit self, side: Side, stream: children.Stream, bytes: [u8]) {
+fn Trial.handle_output(edit self, side: Side, stream: children.Stream, bytes: [u8]) {
   @output_bytes += bytes.size
-  if stream is :output { @last_output[side] = @elapsed() }
-  var line = @partial_lines.swap_remove((side, stream)) else []
-  for byte in bytes {
-    if byte == '\n' { @hear_line(side, stream, replace(edit line, [])) } else { line.push(byte) }
-  }
-
-  @partial_lines[(side, stream)] = line
+  now = @elapsed()
+  lines = @program(side).read(stream, bytes, now)
+  @tell_relay(side, lines)
 }
 
-fn Trial.hear_line(edit self, side: Side, stream: children.Stream, take line: List<u8>) {
-  @relay.hear(side, if stream is :output { :line(line) } else { :log(line) }, @elapsed())
-}
-
-fn exit_of(side: Side, result: exec.RunResult) -> Exit {
-  match (result.status, result.stop_result) {
-    (:exited(code), _) | (:canceled, some(:exited(code))) => :code(code)
-    (:killed(signal), _) | (:canceled, some(:killed(signal))) => :signal(signal)
-    (:failed(cause), _) => fail error.other("can't run the {side.name}: {cause}")
-    (:not_runnable, _) => fail error.other("can't run the {side.name}: /bin/sh can't be started")
-    (:needs_terminal, _) => fail error.other("the {side.name} tried to use the terminal")
-    (status, _) => fail error.other("lost track of the {side.name}: {status}")
-  }
+fn Trial.tell_relay(edit self, side: Side, take inputs: List<Input>) {
+  for input in take inputs { @relay.hear(side, input, @elapsed()) }
 }
 
 fn Trial.carry_out_events(edit self) {
@@ -248,11 +211,11 @@ fn Trial.carry_out_events(edit self) {
         sent = @processes.send(message.from.peer(), concat([message.text, "\n"]))
         if sent is :full { panic("the queue has no limit") }
       }
-      :client_killed => @stop(:client)
+      :client_killed => @kill_and_wait(:client)
       :client_restarted => @start(:client)
       :server_input_closed => @processes.close(:server)
       :abandoned => @processes.stop_all()
-      :stopped(side, _) => @stop(side)
+      :stopped(side, _) => @kill_and_wait(side)
       :screen(_, _) | :charge(_) | :unreadable(_, _) => {}
       :log(_, _) | :cut_short(_, _) | :exited(_, _) => {}
     }
