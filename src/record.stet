@@ -1,9 +1,10 @@
 // What happens in a trial. A trial's record is a list of these events, in the order that the rig
 // saw or caused them.
 
-pub table Side | letter: Str {
-  client       | "c"
-  server       | "s"
+// `state_folder` is the name of the side's $STATE_DIR, which is directly in the trial's own folder.
+pub table Side | letter: Str | state_folder: Str {
+  client       | "c"         | "client"
+  server       | "s"         | "server"
 }
 
 pub fn Side.peer(self) -> Side {

@@ -111,7 +111,7 @@ fn refuse_links_out(entries: [Entry]) {
   }
 }
 
-fn Entry.path_in_trial(self) -> Text { "{Side.client.name}/{@name}" }
+fn Entry.path_in_trial(self) -> Text { "{Side.client.state_folder}/{@name}" }
 
 // Follows a path from the trial's own folder as Linux would, given the target of each link there.
 // Any other name counts as a folder, since the client could make it one.

@@ -30,8 +30,9 @@ pub data Setup {
 
 type Trial {
   setup: read Setup,
-  // An absolute path, since a program may change its working folder.
-  folder: Text,
+  // Each program's $STATE_DIR.
+  client_folder: Text,
+  server_folder: Text,
   // The client's niceness, if it isn't to have the rig's.
   client_priority: i8?,
   relay: Relay,
@@ -91,14 +92,12 @@ pub fn run(setup: Setup, faults: [Fault]) -> List<Event> {
 
 fn run_programs(setup: Setup, faults: [Fault], client_priority: i8?) -> List<Event> {
   scratch.with_folder(folder => {
-    for side in Side.all { io.make_folders("{folder}/{side.name}", durable: false) }
-    if not setup.client_state.is_empty() {
-      setup.client_state.copy_into("{folder}/{Side.client.name}")
-    }
-
+    server_folder = make_state_folder(folder, :server, Snapshot.empty())
+    client_folder = make_state_folder(folder, :client, setup.client_state)
     var trial = Trial {
       setup,
-      folder: io.real_path(folder),
+      client_folder,
+      server_folder,
       client_priority,
       relay: Relay.new(setup.timing, faults),
       processes: Children<Side>.new(system.no_limit),
@@ -113,6 +112,14 @@ fn run_programs(setup: Setup, faults: [Fault], client_priority: i8?) -> List<Eve
 
     trial.relay.events
   })
+}
+
+// Returns an absolute path, since a program may change its working folder.
+fn make_state_folder(trial_folder: Path, side: Side, contents: Snapshot) -> Text {
+  folder: Path = "{trial_folder}/{side.state_folder}"
+  io.make_folders(folder, durable: false)
+  if not contents.is_empty() { contents.copy_into(folder) }
+  io.real_path(folder)
 }
 
 fn Trial.play(edit self) {
@@ -135,7 +142,7 @@ fn Trial.play(edit self) {
 fn Trial.elapsed(self) -> Duration { Clock.monotonic() - @started }
 
 fn Trial.start(edit self, side: Side) {
-  state = "{@folder}/{side.name}"
+  state = if side is :client { @client_folder } else { @server_folder }
   options = exec.Start {
     input: :pipe,
     output: :pipe,
