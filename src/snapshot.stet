@@ -6,10 +6,8 @@ import io
 import system
 import tasks
 import unix { FileControl, Machine }
+import ./links
 import ./record { Side }
-
-// Linux gives up on a path after this many links.
-const max_links = 40
 
 // A folder comes before the entries in it.
 pub type Snapshot { entries: List<Entry> }
@@ -93,45 +91,22 @@ fn Entry.file_size(self) -> Int {
   if @content is :file(bytes) { bytes.size } else { 0 }
 }
 
-// What a client saved through such a link would still be there in the next trial.
+// Only the trial's own folder, the copy's parent, is cleared up. So what a client saved through a
+// link out of it would still be there in the next trial.
 fn refuse_links_out(entries: [Entry]) {
   var targets = Map<Text, Text>()
   for entry in entries {
-    if entry.content is :link(target) {
-      targets[entry.path_in_trial()] = system.decode_file_name(target)
-    }
+    if entry.content is :link(target) { targets[entry.name] = system.decode_file_name(target) }
   }
 
   for entry in entries {
-    if entry.content is :link(_) and leads_out(entry.path_in_trial(), targets) {
+    if entry.content is :link(_)
+        and links.leads_out_of_parent(Side.client.state_folder, entry.name, targets) {
       fail error.other(
         "{entry.origin} is a link out of the folder, so trials would share what it leads to"
       )
     }
   }
-}
-
-fn Entry.path_in_trial(self) -> Text { "{Side.client.state_folder}/{@name}" }
-
-// Follows a path from the trial's own folder as Linux would, given the target of each link there.
-// Any other name counts as a folder, since the client could make it one.
-fn leads_out(path: Str, targets: Map<Text, Text>) -> Bool {
-  var place = List<Str>(), ahead = path.split('/').list().reversed(), links_followed = 0
-  while links_followed <= max_links and ahead.pop() is some(name) {
-    match name {
-      "" | "." => {}
-      ".." => if place.pop() is none { return true }
-      else => place.push(name)
-    }
-
-    target = targets.get(place.join("/")) else continue
-    if target.starts_with("/") { return target != "/dev/null" }
-    _ = place.pop()
-    ahead.append(target.split('/').list().reversed())
-    links_followed += 1
-  }
-
-  false
 }
 
 // Fills an empty folder.
