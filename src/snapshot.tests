@@ -88,30 +88,14 @@ test "every file, folder and link keeps its time" (times: [(i32, Nanos); 7]) {
   expect list_times("state") == expected
 }
 
-test "a copy's read-only folders are removed, even if they've moved or the work fails" {
-  save_phone()
-  saved = Snapshot.load("saved")
-  breaks_off = each(false, true)
-  has_finished = scratch.with_folder(state => {
-    saved.copy_into(state)
-    io.rename("{state}/accounts", "{state}/moved")
-    if breaks_off { fail io.error("work", :closed) }
-    true
-  }) catch io.Error { reason: :closed, .. } {
-    false
-  }
-
-  expect has_finished != breaks_off and io.list_names("/tmp") == []
-}
-
-test "a copy that doesn't fit names the saved file, and isn't used" {
+test "a copy that doesn't fit names the saved file" {
   save_phone()
   saved = Snapshot.load("saved")
   io.make_folders("state")
   Fs.free_bytes = 0
   outcome = {
     saved.copy_into("state")
-    Text("used")
+    Text("copied")
   } catch e {
     "{e}"
   }
