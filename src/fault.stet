@@ -1,5 +1,6 @@
 // The ways to disturb a conversation, and the plan that tries each of them at each step.
 import ./record { Event, Fate, Message, Side }
+import ./record_rules { is_being_killed, is_step_of_kill }
 
 // `fate` is what becomes of the message, if the other side is still there.
 pub table Mishap | word: Str     | fate: Fate        | kills: Bool {
@@ -159,33 +160,7 @@ pub proof fn two_kills_need_two_restarts(first: Fault, second: Fault, events: [E
 }
 
 spec fn begins_kill(fault: Fault, faults: [Fault], events: [Event], at: Int) -> Bool {
-  is_kill_step(fault, events, at) and not is_being_killed(faults, events, at)
-}
-
-// Whether, before this position, a kill's step has come and the client hasn't been started since.
-pub spec fn is_being_killed(faults: [Fault], events: [Event], end: Int) -> Bool {
-  any at in 0..end {
-    is_step(faults, events, at)
-      and every later in at + 1..end { events.get(later) is not some(:client_restarted) }
-  }
-}
-
-// Whether the event at this position is a step at which the trial kills the client.
-pub spec fn is_step(faults: [Fault], events: [Event], at: Int) -> Bool {
-  any fault in faults { is_kill_step(fault, events, at) }
-}
-
-// Whether the event at this position is the one that the fault kills the client at.
-spec fn is_kill_step(fault: Fault, events: [Event], at: Int) -> Bool {
-  event = events.get(at) else return false
-  match (fault, event) {
-    (:message(:kill_before, from, number), :message(message, :died_with_client))
-      | (:message(:kill_after, from, number), :message(message, :delivered)) =>
-        message.from == from and message.number == number
-    (:kill_after_screen(number), :screen(_, _)) =>
-      events[..at].count(earlier => earlier is :screen(_, _)) == number - 1
-    else => false
-  }
+  is_step_of_kill(fault, events, at) and not is_being_killed(faults, events, at)
 }
 
 // Lists the faults to try at these steps, in their order.

@@ -1,20 +1,20 @@
-// The terms of the relay's claims, which say what a trial's record may hold. None of this is built.
-import ./fault { Fault, Mishap, is_step }
+// The terms in which claims say what a trial's record may hold. None of this is built.
+import ./fault { Fault, Mishap }
 import ./protocol { Line }
 import ./record { Event, Message, Side }
 
 pub spec fn is_allowed(event: Event, faults: [Fault]) -> Bool {
   match event {
-    :message(message, :lost) => names(faults, :lose, message)
-    :message(message, :doubled) => names(faults, :double, message)
+    :message(message, :lost) => has_mishap(faults, :lose, message)
+    :message(message, :doubled) => has_mishap(faults, :double, message)
     :message(message, :held | :released) =>
-      names(faults, :delay, message) or names(faults, :hold, message)
+      has_mishap(faults, :delay, message) or has_mishap(faults, :hold, message)
     :message(_, :died_with_client) | :client_killed | :client_restarted => has_kill(faults)
     else => true
   }
 }
 
-pub spec fn names(faults: [Fault], mishap: Mishap, message: Message) -> Bool {
+pub spec fn has_mishap(faults: [Fault], mishap: Mishap, message: Message) -> Bool {
   faults.has(:message(mishap, message.from, message.number))
 }
 
@@ -26,17 +26,43 @@ pub spec fn has_kill(faults: [Fault]) -> Bool { faults.any(fault => is_kill(faul
 
 pub spec fn is_as_named(event: Event, faults: [Fault]) -> Bool {
   :message(message, fate) = event else return true
-  if Mishap.all.all(mishap => not names(faults, mishap, message)) {
+  if Mishap.all.all(mishap => not has_mishap(faults, mishap, message)) {
     return fate is :delivered | :unheard
   }
 
   match fate {
-    :lost => names(faults, :lose, message)
-    :doubled => names(faults, :double, message)
-    :held | :released => names(faults, :delay, message) or names(faults, :hold, message)
-    :died_with_client => names(faults, :kill_before, message)
-    :delivered => names(faults, :kill_after, message)
+    :lost => has_mishap(faults, :lose, message)
+    :doubled => has_mishap(faults, :double, message)
+    :held | :released => has_mishap(faults, :delay, message) or has_mishap(faults, :hold, message)
+    :died_with_client => has_mishap(faults, :kill_before, message)
+    :delivered => has_mishap(faults, :kill_after, message)
     :unheard => true
+  }
+}
+
+// Whether the event at this position is the one that the fault kills the client at.
+pub spec fn is_step_of_kill(fault: Fault, events: [Event], at: Int) -> Bool {
+  event = events.get(at) else return false
+  match (fault, event) {
+    (:message(:kill_before, from, number), :message(message, :died_with_client))
+      | (:message(:kill_after, from, number), :message(message, :delivered)) =>
+        message.from == from and message.number == number
+    (:kill_after_screen(number), :screen(_, _)) =>
+      events[..at].count(earlier => earlier is :screen(_, _)) == number - 1
+    else => false
+  }
+}
+
+// Whether the event at this position is a step at which the trial kills the client.
+pub spec fn is_step_of_any_kill(faults: [Fault], events: [Event], at: Int) -> Bool {
+  any fault in faults { is_step_of_kill(fault, events, at) }
+}
+
+// Whether, before this position, a kill's step has come and the client hasn't been started since.
+pub spec fn is_being_killed(faults: [Fault], events: [Event], end: Int) -> Bool {
+  any at in 0..end {
+    is_step_of_any_kill(faults, events, at)
+      and every later in at + 1..end { events.get(later) is not some(:client_restarted) }
   }
 }
 

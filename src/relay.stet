@@ -1,12 +1,12 @@
 // Decides what happens in one trial. It's told what the two programs do and what time it is, and
 // answers by adding events to its record. The caller acts on those events and on nothing else, so
 // the record can't differ from what was done.
-import ./fault { Fault, find_mishap, is_being_killed, is_step }
+import ./fault { Fault, find_mishap }
 import ./protocol
 import ./record { Event, Exit, Fate, Message, Side, StopReason }
 import ./record_rules {
-  has_gone_before, has_kill, is_allowed, is_as_named, is_kill, is_record_of, names,
-  was_killed_before,
+  has_gone_before, has_kill, has_mishap, is_allowed, is_as_named, is_being_killed, is_kill,
+  is_record_of, is_step_of_any_kill, was_killed_before,
 }
 
 pub data Timing {
@@ -67,7 +67,7 @@ pub type Relay {
   claim every event in @events { is_allowed(event, @faults) }
   claim every held in @held { is_allowed(:message(held.message, :held), @faults) }
   claim every held in @held {
-    if held.is_delayed { names(@faults, :delay, held.message) }
+    if held.is_delayed { has_mishap(@faults, :delay, held.message) }
   }
   claim if @phase is :about_to_kill(_) | :killing { has_kill(@faults) }
 
@@ -108,7 +108,7 @@ pub type Relay {
 
   // Once a step has come, the client is killed, unless it has gone or the trial is abandoned.
   claim every at in 0..@events.size {
-    if is_step(@faults, @events, at) {
+    if is_step_of_any_kill(@faults, @events, at) {
       @phase is :about_to_kill(_) | :killing
         or (any later in at + 1..@events.size { @events[later] is :client_restarted | :abandoned })
         or has_gone_before(:client, @events, at)
