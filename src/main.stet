@@ -6,6 +6,7 @@ import cli
 import io
 import sockets
 import ./fault { Faults }
+import ./naming
 import ./rehearsal { Scope }
 import ./relay { Timing }
 import ./scheduling
@@ -60,7 +61,7 @@ fn choose_scope(options: Options) -> Scope {
 }
 
 fn read_trial_name(name: Str) -> Faults {
-  fault.parse_trial_name(name) else fail cli.invalid(
+  naming.parse_trial_name(name) else fail cli.invalid(
     "rehearse",
     "--only has to name one disturbance, or two at different steps, not {name}",
   )

@@ -1,6 +1,8 @@
 // Learns the clean conversation, and then runs a trial for each way to disturb it.
 import io
 import ./fault { Fault, Faults }
+import ./naming
+import ./planning
 import ./record { Event }
 import ./report
 import ./trial { Setup }
@@ -23,7 +25,7 @@ pub fn run(setup: Setup, scope: Scope, is_verbose: Bool) -> List<Grade> {
   claim if succeeds and result.all(grade => grade is :passed) and scope is not :only(_) {
     any trial.run(_, undisturbed) returned clean {
       undisturbed.is_empty()
-        and every planned in fault.plan(clean) { trial.run(faults: [planned]) returned _ }
+        and every planned in planning.plan(clean) { trial.run(faults: [planned]) returned _ }
     }
   }
 
@@ -44,8 +46,8 @@ pub fn run(setup: Setup, scope: Scope, is_verbose: Bool) -> List<Grade> {
   var rehearsal = Rehearsal { setup, is_verbose }
   if rehearsal.learn() is some(clean) {
     match scope {
-      :single_faults => rehearsal.run_each(fault.plan(clean).map(planned => [planned]))
-      :with_follow_ups => rehearsal.run_and_follow_up(fault.plan(clean))
+      :single_faults => rehearsal.run_each(planning.plan(clean).map(planned => [planned]))
+      :with_follow_ups => rehearsal.run_and_follow_up(planning.plan(clean))
       :only(named) => rehearsal.run_each(named)
     }
   }
@@ -63,7 +65,7 @@ pub fn run(setup: Setup, scope: Scope, is_verbose: Bool) -> List<Grade> {
 pub spec fn are_all_followed_up() -> Bool {
   every trial.run(_, planned) returned events {
     if planned is [first] {
-      every faults in first.follow_ups(events) { trial.run(faults: faults) returned _ }
+      every faults in planning.follow_ups(first, events) { trial.run(faults: faults) returned _ }
     }
   }
 }
@@ -121,10 +123,10 @@ fn Rehearsal.run_and_follow_up(edit self, planned: [Fault]) {
     invariant every trial.run(_, tried) returned record {
       tried is [done]
         and (not @grades.all(grade => grade is :passed)
-          or every faults in done.follow_ups(record) { follow_ups.has(faults) })
+          or every faults in planning.follow_ups(done, record) { follow_ups.has(faults) })
     }
 
-    if @run_one([first]) is some(events) { follow_ups.append(first.follow_ups(events)) }
+    if @run_one([first]) is some(events) { follow_ups.append(planning.follow_ups(first, events)) }
   }
 
   @run_each(follow_ups)
@@ -152,7 +154,7 @@ fn Rehearsal.run_each(edit self, trials: [Faults]) {
 fn Rehearsal.run_one(edit self, faults: [Fault]) -> List<Event>? {
   events = trial.run(@setup, faults)
   judged = verdict.judge(events, faults)
-  @announce(fault.trial_name(faults), events, judged)
+  @announce(naming.trial_name(faults), events, judged)
   if judged.grade() is :passed { events } else { none }
 }
 

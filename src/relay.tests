@@ -1,3 +1,4 @@
+import ./evidence { find_fault }
 import ./fault { Mishap }
 import ./report
 
@@ -523,7 +524,7 @@ test "whatever the two programs do, the record accounts for every line" (
 
   // Each kill that's found in the record had a restart of its own, unless its message was unheard.
   events = world.relay.events
-  found = faults.filter_map(fault => fault.find_in(events, faults))
+  found = faults.filter_map(fault => find_fault(fault, faults, events))
   expect found.count(at => events[at] is :client_restarted) == world.count(:client_restarted)
 
   expect world.count(:charge([])) == world.charges

@@ -1,5 +1,6 @@
 // Judges a trial from its record, by comparing the server's charges with the client's screens.
-import ./fault { Fault, has_happened }
+import ./evidence { find_fault, has_happened }
+import ./fault { Fault }
 import ./record { Event, Message, Outcome }
 
 pub type Grade = passed | failed | inconclusive
@@ -67,7 +68,7 @@ pub fn judge(events: [Event], faults: [Fault]) -> Verdict {
   }
 
   if last_screen(events) is none { doubts.push(:nothing_shown) }
-  if faults.any(fault => fault.find_in(events, faults) is none) { doubts.push(:fault_missed) }
+  if faults.any(fault => find_fault(fault, faults, events) is none) { doubts.push(:fault_missed) }
   Verdict { offenses: find_offenses(events), doubts }
 }
 
