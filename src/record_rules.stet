@@ -3,17 +3,7 @@ import ./fault { Fault, Mishap }
 import ./protocol { Line }
 import ./record { Event, Message, Side }
 
-pub spec fn is_allowed(event: Event, faults: [Fault]) -> Bool {
-  match event {
-    :message(message, :lost) => has_mishap(faults, :lose, message)
-    :message(message, :doubled) => has_mishap(faults, :double, message)
-    :message(message, :held | :released) =>
-      has_mishap(faults, :delay, message) or has_mishap(faults, :hold, message)
-    :message(_, :died_with_client) | :client_killed | :client_restarted => has_kill(faults)
-    else => true
-  }
-}
-
+// Whether one of the faults names this mishap for this message.
 pub spec fn has_mishap(faults: [Fault], mishap: Mishap, message: Message) -> Bool {
   faults.has(:message(mishap, message.from, message.number))
 }
@@ -24,6 +14,8 @@ pub spec fn is_kill(fault: Fault) -> Bool {
 
 pub spec fn has_kill(faults: [Fault]) -> Bool { faults.any(fault => is_kill(fault)) }
 
+// Whether a message met the fate that the faults name for it, or was delivered if they name none.
+// Any message may be unheard.
 pub spec fn is_as_named(event: Event, faults: [Fault]) -> Bool {
   :message(message, fate) = event else return true
   if Mishap.all.all(mishap => not has_mishap(faults, mishap, message)) {

@@ -1,12 +1,14 @@
 // Decides what happens in one trial. It's told what the two programs do and what time it is, and
-// answers by adding events to its record. The caller acts on those events and on nothing else, so
-// the record can't differ from what was done.
+// answers by adding events to its record. The claims here are about that record. trial.stet carries
+// the events out, and it's only tested that the pipes and the kills do what they say.
+//
+// The claims on `pub` methods are promises, and those on private ones are steps toward them.
 import ./fault { Fault, find_mishap }
 import ./protocol
 import ./record { Event, Exit, Fate, Message, Side, StopReason }
 import ./record_rules {
-  has_gone_before, has_kill, has_mishap, is_allowed, is_as_named, is_being_killed, is_kill,
-  is_record_of, is_step_of_any_kill, was_killed_before,
+  has_gone_before, has_mishap, is_as_named, is_being_killed, is_kill, is_record_of,
+  is_step_of_any_kill, was_killed_before,
 }
 
 pub data Timing {
@@ -19,6 +21,10 @@ pub data Timing {
 // How long a client may act on the server's messages before it's killed. Without this, it would
 // never have read them, and a kill after a reply would be the same as a kill before it.
 const reaction_time = 100ms
+
+// README.md promises this, and the claims hold the relay to it. They don't use `reaction_time`,
+// since a change to that would then change the promise too, and still be proved.
+const promised_kill_delay = 100ms
 
 pub const sigkill = 9
 
@@ -63,13 +69,9 @@ pub type Relay {
   screens: Int = 0,
   server_has_exited: Bool = false,
 }
-  // A trial disturbs nothing but what its faults name.
-  claim every event in @events { is_allowed(event, @faults) }
-  claim every held in @held { is_allowed(:message(held.message, :held), @faults) }
-  claim every held in @held {
-    if held.is_delayed { has_mishap(@faults, :delay, held.message) }
-  }
-  claim if @phase is :about_to_kill(_) | :killing { has_kill(@faults) }
+  // PROMISES. README.md relies on these.
+  // Nothing in the record is ever changed or removed.
+  claim every method { @events.starts_with(old @events) }
 
   // A message that a fault names doesn't slip through, and any other is left alone. But either may
   // die with a client that's already being killed.
@@ -78,35 +80,23 @@ pub type Relay {
       or (event is :message(Message { from: :client, .. }, :died_with_client)
         and is_being_killed(@faults, @events, at))
   }
-  claim if @phase is :about_to_kill(_) | :killing {
-    is_being_killed(@faults, @events, @events.size)
+
+  // A message is only unheard if the other side has gone.
+  claim every at, event in @events {
+    if event is :message(message, :unheard) { has_gone_before(message.from.peer(), @events, at) }
   }
 
   // The client is killed at most once for each kill that's named, and started again at most once.
   claim @events.count(event => event is :client_killed) <= @faults.count(fault => is_kill(fault))
   claim @events.count(event => event is :client_restarted) <= @faults.count(fault => is_kill(fault))
-  claim @events.count(event => event is :client_killed)
-      + (if @phase is :about_to_kill(_) { 1 } else { 0 })
-    <= kills_reached(@faults, @client_messages, @server_messages, @screens)
-  claim @events.count(event => event is :client_restarted)
-      + (if @phase is :about_to_kill(_) | :killing { 1 } else { 0 })
-    <= kills_reached(@faults, @client_messages, @server_messages, @screens)
 
   // Neither happens until a kill's step has come, since the client was last started.
   claim every at, event in @events {
     if event is :client_killed | :client_restarted { is_being_killed(@faults, @events, at) }
   }
-  claim @screens == @events.count(event => event is :screen(_, _))
 
-  // The client is only started again once it has been killed, or has just exited by itself.
-  claim every at, event in @events {
-    if event is :client_restarted {
-      was_killed_before(@events, at) or @events.get(at - 1) is some(:exited(:client, _))
-    }
-  }
-  claim if @phase is :killing { was_killed_before(@events, @events.size) }
-
-  // Once a step has come, the client is killed, unless it has gone or the trial is abandoned.
+  // Once a kill's step has come, the client is killed, unless it has gone or the trial is
+  // abandoned.
   claim every at in 0..@events.size {
     if is_step_of_any_kill(@faults, @events, at) {
       @phase is :about_to_kill(_) | :killing
@@ -115,21 +105,43 @@ pub type Relay {
     }
   }
 
-  // A message is only unheard if the other side has gone.
+  // The client is only started again once it has been killed, or has just exited by itself.
   claim every at, event in @events {
-    if event is :message(message, :unheard) { has_gone_before(message.from.peer(), @events, at) }
-  }
-  claim @phase is :talking | :about_to_kill(_) | :killing
-    or has_gone_before(:client, @events, @events.size)
-  claim if @server_has_exited or @phase is :stopping_server | :over {
-    has_gone_before(:server, @events, @events.size)
+    if event is :client_restarted {
+      was_killed_before(@events, at) or @events.get(at - 1) is some(:exited(:client, _))
+    }
   }
 
   // The server's lines only wait during a kill, so a trial that's over has them all in its record.
   claim @postponed.is_empty() or @phase is :about_to_kill(_) | :killing
 
-  // Nothing in the record is ever changed or removed.
-  claim every method { @events.starts_with(old @events) }
+  // PROOF STEPS. The rest tie the private fields to the record, so that the promises can be proved.
+  // They may change whenever those fields do.
+
+  // A message is only held back as a fault says.
+  claim every held in @held {
+    has_mishap(@faults, if held.is_delayed { :delay } else { :hold }, held.message)
+  }
+
+  // The counts say which kills' steps have come, and each of those is used at most once.
+  claim @screens == @events.count(event => event is :screen(_, _))
+  claim @events.count(event => event is :client_killed)
+      + (if @phase is :about_to_kill(_) { 1 } else { 0 })
+    <= kills_reached(@faults, @client_messages, @server_messages, @screens)
+  claim @events.count(event => event is :client_restarted)
+      + (if @phase is :about_to_kill(_) | :killing { 1 } else { 0 })
+    <= kills_reached(@faults, @client_messages, @server_messages, @screens)
+
+  // The record shows how each phase was reached.
+  claim if @phase is :about_to_kill(_) | :killing {
+    is_being_killed(@faults, @events, @events.size)
+  }
+  claim if @phase is :killing { was_killed_before(@events, @events.size) }
+  claim @phase is :talking | :about_to_kill(_) | :killing
+    or has_gone_before(:client, @events, @events.size)
+  claim if @server_has_exited or @phase is :stopping_server | :over {
+    has_gone_before(:server, @events, @events.size)
+  }
 
 // The charges that are in the record, or are waiting to go there.
 spec fn Relay.charges_heard(self) -> Int {
@@ -153,8 +165,9 @@ spec fn Relay.has_same_progress(self, before: Relay) -> Bool {
     and Side.all.all(side => @messages_from(side) == before.messages_from(side))
 }
 
+// Whether any kill that has been set up since `before` is due when it's promised.
 spec fn Relay.is_new_kill_prompt(self, before: Relay, now: Duration) -> Bool {
-  @phase == before.phase or @phase is not :about_to_kill(time) or time == now + 100ms
+  @phase == before.phase or @phase is not :about_to_kill(time) or time == now + promised_kill_delay
 }
 
 spec fn Relay.is_lively(self, now: Duration) -> Bool {
@@ -216,7 +229,7 @@ pub fn Relay.hear(edit self, from: Side, take input: Input, now: Duration) {
     if old @phase is :about_to_kill(due) and not (from is :client and input is :exited(_)) {
       time == due
     } else {
-      time == now + 100ms
+      time == now + promised_kill_delay
     }
   }
 
@@ -353,6 +366,7 @@ fn Relay.pass_on(edit self, from: Side, take text: List<u8>, now: Duration) {
 
   mishap = find_mishap(@faults, message)
   fate: Fate = if @is_listening(from.peer()) { mishap?.fate else :delivered } else { :unheard }
+  prove is_as_named(:message(message, fate), @faults)  // This shortens the proof's search.
   @events.push(:message(message, fate))
   if mishap?.kills == true and fate is not :unheard and @phase is :talking {
     @phase = :about_to_kill(now + reaction_time)
@@ -422,7 +436,7 @@ fn Relay.restart_client(edit self, now: Duration) {
   proved require @is_client_dying()
   proved require @phase is :killing or @events.last() is some(:exited(:client, _))
   claim @charges_heard() == (old self).charges_heard()
-  claim if @phase is :about_to_kill(time) { time == now + 100ms }
+  claim if @phase is :about_to_kill(time) { time == now + promised_kill_delay }
 
   postponed = replace(edit @postponed, [])
   @events.push(:client_restarted)
