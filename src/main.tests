@@ -3,13 +3,16 @@
 import exec { Script, ScriptStep }
 import file_details
 import unix { ProcessControl }
-import server/scenarios { main_host, run_command, set_disk_fault, write_file }
+import server/scenarios { main_host, run_command, write_file }
+import ./record { Side }
+import ./stand_ins { killable_client, lingering_client, modest_client, plain_server, silent_server }
 
 with scenarios
 
-const programs = "--client client --server server"
+pub const programs = "--client client --server server"
 
-fn with_programs(client: [ScriptStep], server: [ScriptStep], scene: fn()) {
+// Runs a scene in which `run_command(programs)` rehearses these two stand-ins.
+pub fn with_programs(client: [ScriptStep], server: [ScriptStep], scene: fn()) {
   scenarios.run(main, autostart: false, () => {
     Exec.register("/bin/sh", Script { steps: copy client }, ["client"])
     Exec.register("/bin/sh", Script { steps: copy server }, ["server"])
@@ -17,14 +20,44 @@ fn with_programs(client: [ScriptStep], server: [ScriptStep], scene: fn()) {
   })
 }
 
-// Charges for the first request, and answers one repeat of it.
-const plain_server: List<ScriptStep> = [
-  :read_until("pay\n"),
-  :stdout("@charge\nok\n"),
-  :read_until("pay\n"),
-  :stdout("ok\n"),
-  :read_to_end,
-]
+// Has a program play `steps` in the next trials, in place of its usual script. The simulated
+// machine only counts starts, so `trials` has to name each one in turn. A client starts again for
+// each kill in its trial's name, and then plays `after_kill`, if that's given.
+pub fn script_next_trials(
+  side: Side,
+  trials: Str,
+  steps: [ScriptStep],
+  after_kill: [ScriptStep]? = none,
+) {
+  for name in trials.words() {
+    Exec.register_once("/bin/sh", Script { steps: copy steps }, [side.name])
+    restarts = if side is :client { name.count("kill-") } else { 0 }
+    for _ in 0..restarts {
+      Exec.register_once("/bin/sh", Script { steps: copy (after_kill else steps) }, [side.name])
+    }
+  }
+}
+
+// The trials of a conversation that has one request, one reply and then one screen.
+const usual_trials = """
+  clean clean-again
+  lose:c1 double:c1 delay:c1 hold:c1 kill-before:c1 kill-after:c1
+  lose:s1 double:s1 delay:s1 hold:s1 kill-before:s1 kill-after:s1
+  kill-after:screen1
+  """
+
+// Returns those of the usual trials that come before this one.
+pub fn trials_before(name: Str) -> Text {
+  names = usual_trials.words().list()
+  count = names.find(name) else panic("this isn't one of the usual trials")
+  names[..count].join(" ")
+}
+
+// Returns the names of the trials that have this mark, such as "FAIL".
+pub fn trials_marked(mark: Str, report: Str) -> Text {
+  rows = report.lines().filter(line => line.starts_with(mark))
+  rows.filter_map(row => row.words().get(1)).join(" ")
+}
 
 test "lines may come in pieces, and the last needs no line break" {
   client: List<ScriptStep> = [
@@ -34,7 +67,7 @@ test "lines may come in pieces, and the last needs no line break" {
     :read_until("ok\n"),
     :stdout("@screen paid"),
   ]
-  with_programs(client, plain_server, () => {
+  with_programs(client, plain_server(), () => {
     expect run_command("{programs} -v").stdout.starts_with("""
       pass  clean              1 charge, shows paid
           c1   client -> server: pay
@@ -50,7 +83,7 @@ test "lines may come in pieces, and the last needs no line break" {
 
 test "a client that hopes for the best fails when its request is lost" {
   client: List<ScriptStep> = [:stdout("pay\n"), :sleep(1s), :stdout("@screen paid\n")]
-  with_programs(client, plain_server, () => {
+  with_programs(client, plain_server(), () => {
     ran = run_command(programs)
     expect ran.exit_code == 1
     expect ran.stdout.contains("""
@@ -73,7 +106,7 @@ test "a client that hangs is stopped, and doesn't pass even if it has shown some
   client: List<ScriptStep> = [:stdout("pay\n"), :read_until("ok\n"), :stdout("@screen paid\n")]
   shows_unknown = each(false, true)
   first: List<ScriptStep> = if shows_unknown { [:stdout("@screen unknown\n")] } else { [] }
-  with_programs(first + client, plain_server, () => {
+  with_programs(first + client, plain_server(), () => {
     ran = run_command(programs)
     expect ran.exit_code == 2 and trials_marked("????", ran.stdout) == "lose:c1 lose:s1"
     expect ran.stdout.contains("no @screen line") == not shows_unknown
@@ -83,7 +116,7 @@ test "a client that hangs is stopped, and doesn't pass even if it has shown some
 }
 
 test "nothing is disturbed if the clean conversation can't be judged" {
-  with_programs([:stdout("pay\n"), :read_to_end], plain_server, () => {
+  with_programs([:stdout("pay\n"), :read_to_end], plain_server(), () => {
     ran = run_command(programs)
     expect ran.exit_code == 2 and ran.stdout.contains("no @screen line")
     expect ran.stdout.ends_with("1 trial: 0 passed, 0 failed, 1 inconclusive\n")
@@ -91,7 +124,7 @@ test "nothing is disturbed if the clean conversation can't be judged" {
 }
 
 test "a conversation with no messages isn't a rehearsal" {
-  with_programs([:stdout("@screen unknown\n")], plain_server, () => {
+  with_programs([:stdout("@screen unknown\n")], plain_server(), () => {
     ran = run_command(programs)
     expect ran.exit_code == 2 and ran.stdout.contains("nothing to disturb")
     expect ran.stdout.ends_with("1 trial: 0 passed, 0 failed, 1 inconclusive\n")
@@ -100,7 +133,7 @@ test "a conversation with no messages isn't a rehearsal" {
 
 test "a trial is abandoned once the programs have printed too much" {
   client: List<ScriptStep> = [:stdout("@screen unknown\npay\n"), :read_until("ok\n")]
-  with_programs(client, plain_server, () => {
+  with_programs(client, plain_server(), () => {
     expect run_command("{programs} --max-output 31").stdout.starts_with("pass  clean")
     ran = run_command("{programs} --max-output 30")
     expect ran.exit_code == 2 and ran.stdout.contains("more than --max-output allows")
@@ -115,25 +148,13 @@ test "a wrong command line is refused" {
   })
 }
 
-// Returns the names of the trials that have this mark, such as "FAIL".
-fn trials_marked(mark: Str, report: Str) -> Text {
-  rows = report.lines().filter(line => line.starts_with(mark))
-  rows.filter_map(row => row.words().get(1)).join(" ")
-}
-
-// Has the client follow this script in the next trials, in place of its usual one.
-fn script_next_clients(count: Int, steps: [ScriptStep]) {
-  for _ in 0..count {
-    Exec.register_once("/bin/sh", Script { steps: copy steps }, ["client"])
-  }
-}
-
-// Never lies, and never has to be cut off.
-const modest_client: List<ScriptStep> = [:stdout("pay\n"), :sleep(1s), :stdout("@screen unknown\n")]
-
 test "a trial whose step never comes isn't passed" {
-  with_programs(modest_client, plain_server, () => {
-    script_next_clients(2, modest_client + [:stdout("@screen unknown\nbye\n")])
+  with_programs(modest_client(), plain_server(), () => {
+    script_next_trials(
+      :client,
+      "clean clean-again",
+      modest_client() + [:stdout("@screen unknown\nbye\n")],
+    )
     ran = run_command(programs)
     expect ran.exit_code == 2
     expect trials_marked("????", ran.stdout)
@@ -144,8 +165,8 @@ test "a trial whose step never comes isn't passed" {
 }
 
 test "nothing is disturbed if the two clean trials end differently" {
-  with_programs(modest_client, plain_server, () => {
-    script_next_clients(1, modest_client + [:stdout("@screen paid\n")])
+  with_programs(modest_client(), plain_server(), () => {
+    script_next_trials(:client, "clean", modest_client() + [:stdout("@screen paid\n")])
     ran = run_command(programs)
     expect ran.exit_code == 2 and ran.stdout.contains("! This differs from the first clean trial.")
     expect ran.stdout.ends_with("2 trials: 1 passed, 0 failed, 1 inconclusive\n")
@@ -153,7 +174,7 @@ test "nothing is disturbed if the two clean trials end differently" {
 }
 
 test "an offense in the clean trials doesn't stop the rehearsal" {
-  with_programs(modest_client + [:stdout("@screen failed\n")], plain_server, () => {
+  with_programs(modest_client() + [:stdout("@screen failed\n")], plain_server(), () => {
     ran = run_command(programs)
     expect ran.exit_code == 1
     expect trials_marked("pass", ran.stdout) == "lose:c1"
@@ -164,12 +185,9 @@ test "an offense in the clean trials doesn't stop the rehearsal" {
 test "two charges fail a trial that's abandoned while the client is about to be killed" {
   flood = "@charge\n@charge\n{"more\n".repeat(20)}"
   server: List<ScriptStep> = [:read_until("pay\n"), :stdout("ok\n"), :sleep(50ms), :stdout(flood)]
-  with_programs(modest_client, plain_server, () => {
-    for _ in 0..13 {
-      Exec.register_once("/bin/sh", Script { steps: plain_server }, ["server"])
-    }
-
-    Exec.register_once("/bin/sh", Script { steps: server }, ["server"])
+  with_programs(modest_client(), plain_server(), () => {
+    script_next_trials(:server, trials_before("kill-after:s1"), plain_server())
+    script_next_trials(:server, "kill-after:s1", server)
     ran = run_command("{programs} --max-output 100")
     expect ran.exit_code == 1 and trials_marked("FAIL", ran.stdout) == "kill-after:s1"
   })
@@ -225,7 +243,7 @@ test "each program is given exactly what its trial says" {
 }
 
 test "standard error is shown, and is neither a message nor a report" {
-  client = [ScriptStep.stderr("pay\n@screen paid\n"), :sleep(1s)] + modest_client
+  client = [ScriptStep.stderr("pay\n@screen paid\n"), :sleep(1s)] + modest_client()
   with_programs(client, [:read_to_end, :stderr("@charge\n@charge")], () => {
     expect run_command("{programs} -v").stdout.starts_with("""
       pass  clean              0 charges, shows unknown
@@ -243,7 +261,7 @@ test "standard error is shown, and is neither a message nor a report" {
 }
 
 test "a server's last charge counts, even with no line break" {
-  with_programs(modest_client, [:read_to_end, :stdout("@charge\n@charge")], () => {
+  with_programs(modest_client(), [:read_to_end, :stdout("@charge\n@charge")], () => {
     ran = run_command(programs)
     expect ran.exit_code == 1 and ran.stdout.starts_with("FAIL  clean              2 charges")
   })
@@ -256,7 +274,7 @@ test "a killed client's unfinished line isn't joined to its next start's" {
     :stdout("y\n"),
     :sleep(1s),
   ]
-  with_programs(client, plain_server, () => {
+  with_programs(client, plain_server(), () => {
     ran = run_command("{programs} -v")
     expect ran.exit_code == 0
     expect ran.stdout.contains("""
@@ -270,7 +288,7 @@ test "a killed client's unfinished line isn't joined to its next start's" {
 }
 
 test "a trial isn't passed if its server exits badly" {
-  with_programs(modest_client, [], () => {
+  with_programs(modest_client(), [], () => {
     Exec.register("/bin/sh", Script { steps: [:read_to_end], code: 3 }, ["server"])
     ran = run_command(programs)
     expect ran.exit_code == 2 and ran.stdout.contains("the server exits with code 3")
@@ -279,7 +297,7 @@ test "a trial isn't passed if its server exits badly" {
 }
 
 test "a rehearsal isn't passed if the rig can't run a program" {
-  with_programs(modest_client, plain_server, () => {
+  with_programs(modest_client(), plain_server(), () => {
     Exec.register("/bin/sh", Script { runnable: false }, [each("client", "server")])
     ran = run_command(programs)
     expect ran.exit_code == 2 and ran.stdout == "" and ran.stderr.contains("can't run the")
@@ -293,7 +311,7 @@ test "the client gets all the time that the options give it, and no more" {
   var client: List<ScriptStep> = [:stdout("pay\n")]
   for _ in 1..pauses { client.extend([:sleep(pause), :stdout("@screen unknown\n")]) }
   client.extend([:sleep(pause + if is_late { 200ms } else { -200ms }), :stdout("@screen paid\n")])
-  with_programs(client, plain_server, () => {
+  with_programs(client, plain_server(), () => {
     clean = run_command("{programs} {options}").stdout.lines()[0]
     expect clean.ends_with(if is_late { "client cut off" } else { "shows paid" })
   })
@@ -302,7 +320,7 @@ test "the client gets all the time that the options give it, and no more" {
 test "a held request stays held while the client keeps asking about it" {
   ask: List<ScriptStep> = [:sleep(3s), :stdout("status\n")]
   client = [ScriptStep.stdout("pay\n")] + ask + ask + [:sleep(3s), :stdout("@screen failed\n")]
-  with_programs(client, [:read_until("pay\n"), :stdout("@charge\n"), :read_to_end], () => {
+  with_programs(client, silent_server(), () => {
     expect run_command(programs).stdout.contains("""
           c1   client -> server: pay  [HELD BACK]
           c2   client -> server: status
@@ -320,14 +338,14 @@ test "a client isn't blamed for a report that its kill cuts short" {
     :sleep(1s),
     :stdout("unknown\n"),
   ]
-  with_programs(client, plain_server, () => {
+  with_programs(client, plain_server(), () => {
     expect trials_marked("????", run_command(programs).stdout) == ""
   })
 }
 
 test "the server isn't sent half of a message when the client is cut off" {
   client: List<ScriptStep> = [:stdout("@screen unknown\npay\ntip 10"), :sleep(1m), :stdout("00\n")]
-  with_programs(client, plain_server, () => {
+  with_programs(client, plain_server(), () => {
     _ = run_command(programs)
     expect Exec.stdin_of(0) == "pay\n"
   })
@@ -343,7 +361,7 @@ test "wherever a line is cut short, nobody is blamed and the server only gets wh
     :sleep(1s),
     :stdout("{line[cut..]}\n"),
   ]
-  with_programs(client, plain_server, () => {
+  with_programs(client, plain_server(), () => {
     ran = run_command(programs)
     expect ran.exit_code == 2 and trials_marked("????", ran.stdout) == "lose:c1 lose:s1"
     expect ran.stdout.count("    ! ") == 2 and ran.stdout.count("! The client was cut off") == 2
@@ -367,7 +385,7 @@ test "a success or a charge counts even if its program is stopped before the lin
 }
 
 test "a rehearsal isn't passed if the rig can't make its kills prompt, or can't undo that" {
-  with_programs(modest_client, plain_server, () => {
+  with_programs(modest_client(), plain_server(), () => {
     if each(false, true) { ProcessControl.set_affinity.answer_next(:done) }
     ProcessControl.set_affinity.answer_next(:failed(:denied))
     ran = run_command(programs)
@@ -375,15 +393,6 @@ test "a rehearsal isn't passed if the rig can't make its kills prompt, or can't 
     expect not ran.stdout.contains("kill-")
   })
 }
-
-// As plain_server, for a client that sends a key.
-const keyed_server: List<ScriptStep> = [
-  :read_until("pay 1\n"),
-  :stdout("@charge 1\nok 1\n"),
-  :read_until("pay 1\n"),
-  :stdout("ok 1\n"),
-  :read_to_end,
-]
 
 test "a client that outwaits the rig doesn't pass, since it may yet pay again" {
   client: List<ScriptStep> = [
@@ -395,7 +404,7 @@ test "a client that outwaits the rig doesn't pass, since it may yet pay again" {
     :stdout("@screen paid\n"),
     :sleep(50ms),
   ]
-  with_programs(client, keyed_server, () => {
+  with_programs(client, plain_server(key: "1"), () => {
     ran = run_command("{programs} --patience 400ms")
     expect ran.exit_code == 2
     expect ran.stdout == """
@@ -438,13 +447,8 @@ test "a client that outwaits the rig doesn't pass, since it may yet pay again" {
   })
 }
 
-// Shows this screen once it has a reply, and then doesn't exit.
-fn lingering_client(outcome: Str) -> List<ScriptStep> {
-  [:stdout("pay 1\n"), :read_until("\n"), :stdout("@screen {outcome}\n"), :sleep(30s)]
-}
-
 test "a clean trial that's cut off by --patience stops the rehearsal" {
-  with_programs(lingering_client("paid"), keyed_server, () => {
+  with_programs(lingering_client("paid"), plain_server(key: "1"), () => {
     ran = run_command("{programs} --patience 500ms")
     expect ran.exit_code == 2
     expect ran.stdout == """
@@ -466,7 +470,7 @@ test "a clean trial that's cut off by --patience stops the rehearsal" {
 }
 
 test "a clean trial that's cut off by --limit stops the rehearsal" {
-  with_programs(lingering_client("unknown"), keyed_server, () => {
+  with_programs(lingering_client("unknown"), plain_server(key: "1"), () => {
     ran = run_command("{programs} --limit 700ms")
     expect ran.exit_code == 2
     expect ran.stdout == """
@@ -511,11 +515,14 @@ test "a client that lies and is then cut off fails, with both reasons" {
 }
 
 test "a client that's cut off in the second clean trial, or after its restart, doesn't pass" {
-  (earlier_starts, name, totals) =
-    each((1, "clean-again", "2 trials: 1 passed"), (7, "kill-before:c1", "15 trials: 14 passed"))
-  with_programs(modest_client, plain_server, () => {
-    script_next_clients(earlier_starts, modest_client)
-    script_next_clients(1, modest_client + [:sleep(1h)])
+  hanging = modest_client() + [:sleep(1h)]
+  (name, first_start, totals) = each(
+    ("clean-again", hanging, "2 trials: 1 passed"),
+    ("kill-before:c1", modest_client(), "15 trials: 14 passed"),
+  )
+  with_programs(modest_client(), plain_server(), () => {
+    script_next_trials(:client, trials_before(name), modest_client())
+    script_next_trials(:client, name, first_start, after_kill: hanging)
     ran = run_command(programs)
     expect ran.exit_code == 2 and trials_marked("????", ran.stdout) == name
     expect ran.stdout.ends_with("{totals}, 0 failed, 1 inconclusive\n")
@@ -551,7 +558,7 @@ test "a server needn't send any messages" {
     :stdout("@screen unknown\n"),
     :sleep(100ms),
   ]
-  with_programs(client, [:read_until("\n"), :stdout("@charge\n"), :read_to_end], () => {
+  with_programs(client, silent_server(), () => {
     ran = run_command(programs)
     expect ran.exit_code == 0
     expect ran.stdout == """
@@ -571,23 +578,21 @@ test "a server needn't send any messages" {
 }
 
 test "a server that's unheard in either clean trial stops the rehearsal, even beside an offense" {
-  heard_trials = each(0, 1)
+  heard_trials = trials_before(each("clean", "clean-again"))
   (charges, exit_code) = each(("@charge\n", 2), ("@charge\n@charge\n", 1))
-  with_programs(modest_client, [:read_to_end, :stdout("{charges}ok\nbye\n")], () => {
-    for _ in 0..heard_trials {
-      Exec.register_once("/bin/sh", Script { steps: plain_server }, ["server"])
-    }
-
+  with_programs(modest_client(), [:read_to_end, :stdout("{charges}ok\nbye\n")], () => {
+    script_next_trials(:server, heard_trials, plain_server())
     ran = run_command(programs)
     offense = if exit_code == 1 { "    ! The customer was charged more than once.\n" } else { "" }
     expect ran.exit_code == exit_code
     expect ran.stdout.contains("s2 unheard\n{offense}    ! The client heard none")
-    expect ran.stdout.lines().last()?.starts_with("{heard_trials + 1} trial") == true
+    expect ran.stdout.lines().last()?.starts_with("{heard_trials.words().count() + 1} trial")
+      == true
   })
 }
 
 test "--only runs the clean trials and then those named, in order, even if they weren't planned" {
-  with_programs(modest_client, plain_server, () => {
+  with_programs(modest_client(), plain_server(), () => {
     ran = run_command("{programs} --only lose:s1 --only lose:c2+kill-after:c1 --only lose:s1")
     expect ran.exit_code == 0
     expect ran.stdout == """
@@ -618,7 +623,7 @@ test "a trial doesn't pass if either step never comes, or comes while the client
     :stdout("@screen unknown\n"),
     :sleep(50ms),
   ]
-  with_programs(client, plain_server, () => {
+  with_programs(client, plain_server(), () => {
     ran = run_command("{programs} --only {name}")
     expect ran.exit_code == 2 and trials_marked("????", ran.stdout) == name
     expect ran.stdout.count("    ! ") == 1
@@ -629,7 +634,7 @@ test "a trial doesn't pass if either step never comes, or comes while the client
 }
 
 test "a clean trial stops a rehearsal under --only too" {
-  with_programs(lingering_client("paid"), keyed_server, () => {
+  with_programs(lingering_client("paid"), plain_server(key: "1"), () => {
     ran = run_command("{programs} --only lose:c1")
     expect ran.exit_code == 2
     expect ran.stdout.ends_with("""
@@ -664,29 +669,15 @@ test "a name that isn't a disturbed trial's is quoted and refused, before anythi
     "lose:s1+double:s1",
     "lose:c1+lose:c2+lose:c3",
   )
-  with_programs(modest_client, plain_server, () => {
+  with_programs(modest_client(), plain_server(), () => {
     ran = run_command("{programs} --only lose:c1 --only {name}")
     expect ran.exit_code == 2 and ran.stdout == "" and ran.stderr.contains(name)
     expect Exec.calls.is_empty()
   })
 }
 
-// Charges for the first request, and never replies.
-const silent_server: List<ScriptStep> = [
-  :read_until("pay k\n"),
-  :stdout("@charge k\n"),
-  :read_to_end,
-]
-
-const unsure_client: List<ScriptStep> = [
-  :stdout("pay k\n"),
-  :sleep(50ms),
-  :stdout("@screen unknown\n"),
-  :sleep(50ms),
-]
-
 test "--faults 2 follows up each disturbed trial, at each of its later steps" {
-  with_programs(unsure_client, silent_server, () => {
+  with_programs(killable_client(), silent_server(), () => {
     ran = run_command("{programs} --faults 2")
     expect ran.exit_code == 0
     expect ran.stdout == """
@@ -732,12 +723,15 @@ test "--faults 2 follows up each disturbed trial, at each of its later steps" {
 
 test "a trial that failed isn't followed up, and a follow-up can fail" {
   restart: List<ScriptStep> = [:sleep(50ms), :stdout("@screen paid\n"), :sleep(50ms)]
-  with_programs(unsure_client, silent_server, () => {
-    for restarts in [0, 0, 0, 0, 0, 0, 1, 1, 1, 1, 1, 1, 1, 2, 2] {
-      script_next_clients(1, unsure_client)
-      script_next_clients(restarts, restart)
-    }
-
+  trials = """
+    clean clean-again
+    lose:c1 double:c1 delay:c1 hold:c1 kill-before:c1 kill-after:c1 kill-after:screen1
+    lose:c1+kill-after:screen1 double:c1+kill-after:screen1
+    delay:c1+kill-after:screen1 hold:c1+kill-after:screen1
+    kill-after:c1+kill-after:screen1 kill-after:screen1+kill-after:screen2
+    """
+  with_programs(killable_client(), silent_server(), () => {
+    script_next_trials(:client, trials, killable_client(), after_kill: restart)
     ran = run_command("{programs} --faults 2")
     expect ran.exit_code == 1
     expect ran.stdout == """
@@ -749,7 +743,7 @@ test "a trial that failed isn't followed up, and a follow-up can fail" {
       pass  hold:c1            1 charge, shows unknown; c1 held back; c1 arrives late
       FAIL  kill-before:c1     0 charges, shows paid; c1 dies with the client; client restarted
           ! The customer was told that the payment went through, but wasn't charged.
-          c1   client -> server: pay k  [DIES WITH THE CLIENT]
+          c1   client -> server: pay  [DIES WITH THE CLIENT]
                the client is KILLED
                the client is started again
                SCREEN paid
@@ -761,7 +755,7 @@ test "a trial that failed isn't followed up, and a follow-up can fail" {
       pass  kill-after:screen1 1 charge, shows paid; client restarted
       FAIL  lose:c1+kill-after:screen1 0 charges, shows paid; c1 lost; client restarted
           ! The customer was told that the payment went through, but wasn't charged.
-          c1   client -> server: pay k  [LOST]
+          c1   client -> server: pay  [LOST]
                SCREEN unknown
                the client is KILLED
                the client is started again
@@ -782,9 +776,9 @@ test "a trial that failed isn't followed up, and a follow-up can fail" {
 }
 
 test "a trial that couldn't be judged isn't followed up" {
-  with_programs(unsure_client, silent_server, () => {
-    script_next_clients(2, unsure_client)
-    script_next_clients(1, unsure_client + [:sleep(1h)])
+  with_programs(killable_client(), silent_server(), () => {
+    script_next_trials(:client, trials_before("lose:c1"), killable_client())
+    script_next_trials(:client, "lose:c1", killable_client() + [:sleep(1h)])
     ran = run_command("{programs} --faults 2")
     expect ran.exit_code == 2 and trials_marked("????", ran.stdout) == "lose:c1"
     expect not ran.stdout.contains("lose:c1+")
@@ -793,7 +787,7 @@ test "a trial that couldn't be judged isn't followed up" {
 }
 
 test "--faults 1 is the default, and --faults adds nothing to --only" {
-  with_programs(unsure_client, silent_server, () => {
+  with_programs(killable_client(), silent_server(), () => {
     expect run_command("{programs} --faults 1") == run_command(programs)
     expect run_command("{programs} --faults 2 --only lose:c1")
       == run_command("{programs} --only lose:c1")
@@ -803,7 +797,7 @@ test "--faults 1 is the default, and --faults adds nothing to --only" {
 test "any other --faults is quoted and refused, before anything runs" {
   count = each("0", "3", "-1", "02", "2.0", "two")
   rest = each("", " --only lose:c1")
-  with_programs(unsure_client, silent_server, () => {
+  with_programs(killable_client(), silent_server(), () => {
     ran = run_command("{programs} --faults {count}{rest}")
     expect ran.exit_code == 2 and ran.stdout == "" and ran.stderr.contains(count)
     expect Exec.calls.is_empty()
@@ -813,7 +807,7 @@ test "any other --faults is quoted and refused, before anything runs" {
 test "--client-state adds nothing to the report, and may be empty" {
   folder = each("saved", "bare", "''")
   scope = each("", " --faults 2", " --only kill-before:c1+lose:c2")
-  with_programs(unsure_client, silent_server, () => {
+  with_programs(killable_client(), silent_server(), () => {
     write_file("saved/accounts/ann", "4242")
     main_host().edit_disk(disk => { disk.folders["bare"] = true })
     expect run_command("{programs} -v --client-state {folder}{scope}")
@@ -829,7 +823,7 @@ test "a --client-state that can't be copied is refused by its path, before anyth
     ("shut", "shut/accounts"),
     ("large", "large/photo"),
   )
-  with_programs(unsure_client, silent_server, () => {
+  with_programs(killable_client(), silent_server(), () => {
     write_file("account.txt", "ann\n")
     write_file("locked/accounts/ann", "4242")
     write_file("shut/accounts/ann", "4242")
@@ -866,9 +860,9 @@ table ShellPiece | text: Str                 | delays_kills: Bool {
 test "only a pipe or setsid in the client's line is warned of, once" (pieces: List<ShellPiece>) {
   line = "run {pieces.map(piece => piece.text).join("")}"
   warning = if pieces.any(piece => piece.delays_kills) { late_kill_warning } else { "" }
-  with_programs(unsure_client, silent_server, () => {
-    Exec.register("/bin/sh", Script { steps: unsure_client }, [line])
-    Exec.register("/bin/sh", Script { steps: silent_server }, ["setsid server | cat"])
+  with_programs(killable_client(), silent_server(), () => {
+    Exec.register("/bin/sh", Script { steps: killable_client() }, [line])
+    Exec.register("/bin/sh", Script { steps: silent_server() }, ["setsid server | cat"])
     usual = run_command("{programs} --only kill-after:c1")
     ran = run_command("--client '{line}' --server 'setsid server | cat' --only kill-after:c1")
     expect ran == scenarios.CommandResult { ..usual, stderr: warning }
