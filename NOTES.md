@@ -25,8 +25,8 @@
 These are the ones that neither SPEC.md nor README.md gives.
 
 ### Grades
-- "Failed" with a charge fails the trial, even if the client later shows "paid", unless its last word
-  is "unknown". "Unknown" never takes back "paid", and doesn't excuse two charges.
+- A later "paid" doesn't take back a false "failed". "Unknown" never takes back "paid", and doesn't
+  excuse two charges.
 - Screens are compared with the charges of the whole trial, so a "paid" that comes before its charge
   isn't a lie. Any two charges fail it, whatever ids they carry, and there are no refunds.
 - A trial that has an offense fails, even if it also has a reason why it couldn't be judged, as when
