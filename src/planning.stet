@@ -44,6 +44,8 @@ pub fn follow_ups(first: Fault, events: [Event]) -> List<Faults> {
   seconds = plan(later_steps, earlier_screens)
   trials: List<Faults> = seconds.map(second => [first, second])
   prove every second in seconds { trials.has([first, second]) }
+
+  // Each later step is among those that were planned for.
   prove every at in found + 1..events.size {
     if events[at] is not :message(_, :unheard | :released) { later_steps.has(events[at]) }
   }
