@@ -6,11 +6,14 @@ pub fn LineCutter.new() -> LineCutter { LineCutter {} }
 
 // Returns the lines that these bytes finish.
 pub fn LineCutter.add(edit self, bytes: [u8]) -> List<List<u8>> {
-  var lines = List<List<u8>>()
-  for byte in bytes {
-    if byte == '\n' { lines.push(replace(edit @unfinished, [])) } else { @unfinished.push(byte) }
+  var lines = List<List<u8>>(), rest = bytes
+  while rest.cut('\n') is (ending, some(after)) {
+    @unfinished.extend(ending)
+    lines.push(replace(edit @unfinished, []))
+    rest = after
   }
 
+  @unfinished.extend(rest)
   lines
 }
 
